@@ -1,0 +1,41 @@
+// relay --listen HOST:PORT
+//
+// Sends each read to a database copy that's fresh enough for its caller. README.md has the
+// protocol.
+
+import cli
+import net
+import system
+import tasks
+import server/listener
+import server/saved_state
+import ./config { Config }
+import ./state { database }
+import ./talk
+
+data Options is cli.Cli {
+  listen: net.Address,  // where apps, workers and administrators connect
+}
+
+fn run_listener(address: net.Address, relay_config: Config) {
+  has_listened = listener.serve(
+    address.host,
+    address.port,
+    talk.options,
+    port => Console.line("listening on {address.line_with_port(port)}"),
+    connection => talk.handle_connection(edit connection, relay_config),
+    talk.send_goodbye,
+  )
+  if not has_listened { tasks.quit(1) }
+}
+
+// The exit code is 2 for a bad setting, 3 if the data is in use, 4 if it's damaged, and 1 for any
+// other failure.
+fn main() {
+  system.private_file_modes()  // so that this machine's other users can't read what it saves
+  options = cli.read<Options>("relay")
+  relay_config = config.load()
+  with saved_state.Store = database.open() {
+    database.upkeep().run(() => run_listener(options.listen, relay_config))
+  }
+}

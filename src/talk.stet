@@ -1,0 +1,53 @@
+// Signs each connection in, and hands it to the module for its role.
+import net
+import server/auth_throttle
+import server/config as server_config { Tokens }
+import server/listener
+import ./admin
+import ./config { Config }
+import ./protocol
+import ./refusal { Refusal }
+
+const max_greeting_size = 1_024
+
+pub const options: listener.Options = listener.Options {
+  files_per_connection: 0,
+  idle_timeout: 10m,
+  request_read_timeout: 30s,
+  shutdown_timeout: 4s,
+}
+
+pub fn handle_connection(edit connection: listener.Connection, config: Config) {
+  connection.mark_idle()
+  line = connection.read_line(max_greeting_size)
+  sign_in_and_serve(edit connection, line, config) catch Refusal(refusal) {
+    connection.send(refusal.line())
+  }
+}
+
+fn sign_in_and_serve(edit connection: listener.Connection, line: [u8], config: Config) {
+  greeting = protocol.parse_greeting(line) else fail Refusal.bad
+  match greeting {
+    :admin(token) => {
+      _ = verify(connection, token, config.admin_tokens)
+      admin.serve(edit connection, config)
+    }
+  }
+}
+
+// Returns the name that the token belongs to.
+fn verify(connection: listener.Connection, token: Str, tokens: Tokens) -> Text {
+  match auth_throttle.verify_token_text(connection.socket, token, tokens) {
+    :valid(name) => name
+    :invalid => fail Refusal.denied
+    :try_later => fail Refusal.try_later
+  }
+}
+
+pub fn send_goodbye(socket: net.Conn, reason: listener.EndReason) {
+  match reason {
+    :full => _ = Net.write(socket, Refusal.try_later.line())
+    :too_long => _ = Net.write(socket, Refusal.too_long.line())
+    :draining | :idle | :stopped(_) | :closed | :aborted => {}
+  }
+}
