@@ -1,8 +1,14 @@
-// The names that requests use. Each one's limits are part of its type, so they're checked once,
-// where it's read from a request or from the disk.
+// The names and numbers that requests use. Each one's limits are part of its type, so they're
+// checked once, where it's read from a request or from the disk.
 
 const max_name_size = 128
 
+// How far through the change log something is. The log only grows, and all workers share it.
+pub type Position = u64
+
+// Whoever a request is made for, such as one user of an app.
+pub type Caller = Text where is_name(it)
+pub type TableName = Text where is_name(it)
 pub type WorkerName = Text where is_name(it)
 
 // Every other worker is a copy.

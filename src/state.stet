@@ -1,18 +1,26 @@
 // What the relay keeps on disk.
 import server/saved_state
 import server/store
+import ./marks { Marks }
 import ./names { WorkerName }
 
 data Pause { since: Moment }
 
-pub type State { pauses: store.Table<WorkerName, Pause> = store.Table() }
+pub type State {
+  pub marks: Marks = Marks(),
+  pauses: store.Table<WorkerName, Pause> = store.Table(),
+}
 
 pub State is store.Tables
 
 pub const database = saved_state.Database<State>.new()
 
 pub State is saved_state.Stored {
-  fn rules(_before: State, _after: State, edit _tx: saved_state.Tx) {}
+  fn rules(before: State, after: State, edit tx: saved_state.Tx) {
+    only_forward = after.marks.only_moved_forward(before.marks)
+    kept_only_forward = tx.keeps_rule("a mark is never removed or moved back", only_forward)
+    proved require kept_only_forward
+  }
 }
 
 pub fn State.is_paused(self, name: WorkerName) -> Bool { @pauses.has(name) }

@@ -1,0 +1,140 @@
+// What each caller has written and seen, table by table, and so how fresh its next read has to be.
+import server/store
+import ./names { Caller, Position, TableName }
+
+// The latest point at which one caller has written or seen one table.
+pub data Mark {
+  position: Position = 0,
+
+  // A write has begun, and its position isn't known, so no copy can be trusted to have it.
+  is_in_doubt: Bool = false,
+}
+
+// The point in the log that an answer came from.
+pub data Source { position: Position, is_main: Bool }
+
+// How fresh an answer has to be.
+pub data Need { position: Position = 0, is_main_only: Bool = false }
+
+pub fn Need.is_met_by(self, source: Source) -> Bool {
+  source.position >= @position and (source.is_main or not @is_main_only)
+}
+
+pub type Marks { rows: store.Table<(Caller, TableName), Mark> = store.Table() }
+
+pub Marks is store.Tables
+
+pub fn Marks.new() -> Marks { Marks {} }
+
+pub fn Marks.only_moved_forward(self, before: Marks) -> Bool {
+  @rows.all_changes(before.rows, (_, old_mark, new_mark) => {
+    new_mark is some(mark) and mark.position >= (old_mark?.position else 0)
+  })
+}
+
+pub spec fn Marks.mark(self, caller: Caller, table_name: TableName) -> Mark {
+  @rows.row((caller, table_name)) else Mark {}
+}
+
+fn Marks.get(self, caller: Caller, table_name: TableName) -> Mark {
+  @rows.get((caller, table_name)) else Mark {}
+}
+
+pub fn Marks.need(self, caller: Caller, tables: [TableName]) -> Need {
+  // A read needs all that its caller has written or seen in these tables, and nothing more.
+  claim every name in tables { @mark(caller, name).position <= result.position }
+  claim result.position == 0
+    or any name in tables { @mark(caller, name).position == result.position }
+  claim result.is_main_only == any name in tables { @mark(caller, name).is_in_doubt }
+
+  var need = Need {}
+  for name in tables {
+    mark = @get(caller, name)
+    need.position = max(need.position, mark.position)
+    if mark.is_in_doubt { need.is_main_only = true }
+  }
+
+  need
+}
+
+// This is saved before a write is sent, in case its answer never arrives or can't be saved.
+pub fn Marks.begin_write(edit self, caller: Caller, tables: [TableName]) {
+  claim every who: Caller, name: TableName {
+    @mark(who, name)
+      == if who == caller and tables.has(name) {
+        Mark { position: (old self).mark(who, name).position, is_in_doubt: true }
+      } else {
+        (old self).mark(who, name)
+      }
+  }
+
+  for name in tables {
+    @rows.put((caller, name), Mark { ..@get(caller, name), is_in_doubt: true })
+  }
+}
+
+// The main worker has every write that has ended, so any answer from it settles a doubt.
+fn Mark.after_answer(self, source: Source) -> Mark {
+  claim result.position == max(@position, source.position)
+  claim result.is_in_doubt == (@is_in_doubt and not source.is_main)
+
+  Mark {
+    position: max(@position, source.position),
+    is_in_doubt: @is_in_doubt and not source.is_main,
+  }
+}
+
+// Remembers the answer to a read or a write. No write of the caller's to these tables may still be
+// running.
+pub fn Marks.record(edit self, caller: Caller, tables: [TableName], source: Source) {
+  claim every who: Caller, name: TableName {
+    @mark(who, name)
+      == if who == caller and tables.has(name) {
+        (old self).mark(who, name).after_answer(source)
+      } else {
+        (old self).mark(who, name)
+      }
+  }
+
+  for name in tables {
+    @rows.put((caller, name), @get(caller, name).after_answer(source))
+  }
+}
+
+// ## The harm that must never happen
+
+// Once a caller has had an answer about a table, no earlier answer about it will do.
+pub fn the_past_is_refused(
+  edit marks: Marks,
+  caller: Caller,
+  seen_tables: [TableName],
+  seen: Source,
+  read_tables: [TableName],
+  offered: Source,
+) -> Bool {
+  claim result
+
+  marks.record(caller, seen_tables, seen)
+  is_past = offered.position < seen.position and read_tables.any(name => seen_tables.has(name))
+  not (is_past and marks.need(caller, read_tables).is_met_by(offered))
+}
+
+// A write asks nothing more of a read of other tables, or of another caller's read, either while it
+// runs or afterward.
+pub fn a_write_leaves_other_reads_alone(
+  edit marks: Marks,
+  writer: Caller,
+  written: [TableName],
+  source: Source,
+  reader: Caller,
+  read_tables: [TableName],
+) -> Bool {
+  claim result
+
+  if reader == writer and read_tables.any(name => written.has(name)) { return true }
+  before = marks.need(reader, read_tables)
+  marks.begin_write(writer, written)
+  during = marks.need(reader, read_tables)
+  marks.record(writer, written, source)
+  during == before and marks.need(reader, read_tables) == before
+}
