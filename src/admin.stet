@@ -1,11 +1,13 @@
 // An administrator's connection.
+import shared_state
 import server/listener
 import server/rules
 import ./config { Config }
-import ./names { WorkerName }
+import ./names { main_worker, WorkerName }
 import ./protocol { AdminCommand }
 import ./refusal { Refusal }
-import ./state { database }
+import ./state { database, State }
+import ./switchboard { Board, Switchboard }
 
 const max_line_size = 64 << 10
 
@@ -23,7 +25,30 @@ fn run(command: AdminCommand, config: Config) -> Text {
   match command {
     :pause(name) => set_paused(name, true, config)
     :resume(name) => set_paused(name, false, config)
+    :status => {
+      saved = database.state()
+      listing(shared_state.read(Board, board => {
+        all_workers(config).map(name => status_line(board, saved, name))
+      }))
+    }
   }
+}
+
+fn all_workers(config: Config) -> List<WorkerName> { [main_worker] + config.copies }
+
+fn listing(lines: [Text]) -> Text { "OK {lines.size}\n{lines.join("\n")}\n" }
+
+type Condition = serving | paused | offline
+
+fn condition(board: Switchboard, saved: State, name: WorkerName) -> Condition {
+  if saved.is_paused(name) { return :paused }
+  if board.position(name) is none { :offline } else { :serving }
+}
+
+fn status_line(board: Switchboard, saved: State, name: WorkerName) -> Text {
+  summary = "{name} {condition(board, saved, name).name}"
+  position = board.position(name) else return summary
+  "{summary} position={position} lag={board.head() - position}"
 }
 
 // A copy needn't be connected, since it may be stopped for its maintenance.

@@ -1,14 +1,23 @@
-// Who may connect, as the relay was told at startup.
+// What the relay was told at startup: who may connect, and how long to wait for things.
 import server/config as server_config { Tokens }
 import ./names { main_worker, WorkerName }
 
+pub data Timing {
+  silence: Duration,  // how long a worker may say nothing before it's dropped
+}
+
 pub data Config {
+  timing: Timing,
   admin_tokens: Tokens,
   worker_tokens: Tokens,
   copies: List<WorkerName>,  // every copy that has a token, in order of name
 }
 
-pub fn load() -> Config {
+pub fn load(timing: Timing) -> Config {
+  if timing.silence <= 0s {
+    fail server_config.exit_error(2, "--silence has to be more than 0")
+  }
+
   worker_tokens = server_config.tokens_from_env("WORKER_TOKENS")
   if not worker_tokens.has(main_worker) {
     fail server_config.exit_error(2, "WORKER_TOKENS needs a token for main")
@@ -21,5 +30,6 @@ pub fn load() -> Config {
     if name != main_worker { copies.push(name) }
   }
 
-  Config { admin_tokens: server_config.tokens_from_env("ADMIN_TOKENS"), worker_tokens, copies }
+  admin_tokens = server_config.tokens_from_env("ADMIN_TOKENS")
+  Config { timing, admin_tokens, worker_tokens, copies }
 }

@@ -9,12 +9,14 @@ import system
 import tasks
 import server/listener
 import server/saved_state
-import ./config { Config }
+import ./config { Config, Timing }
 import ./state { database }
+import ./switchboard { Board }
 import ./talk
 
 data Options is cli.Cli {
-  listen: net.Address,  // where apps, workers and administrators connect
+  listen: net.Address,      // where apps, workers and administrators connect
+  silence: Duration = 10s,  // how long a worker may say nothing before it's dropped
 }
 
 fn run_listener(address: net.Address, relay_config: Config) {
@@ -34,8 +36,8 @@ fn run_listener(address: net.Address, relay_config: Config) {
 fn main() {
   system.private_file_modes()  // so that this machine's other users can't read what it saves
   options = cli.read<Options>("relay")
-  relay_config = config.load()
-  with saved_state.Store = database.open() {
+  relay_config = config.load(Timing { silence: options.silence })
+  with saved_state.Store = database.open(), Board = switchboard.new() {
     database.upkeep().run(() => run_listener(options.listen, relay_config))
   }
 }

@@ -5,8 +5,10 @@ import server/config as server_config { Tokens }
 import server/listener
 import ./admin
 import ./config { Config }
+import ./names { WorkerName }
 import ./protocol
 import ./refusal { Refusal }
+import ./worker
 
 const max_greeting_size = 1_024
 
@@ -31,6 +33,11 @@ fn sign_in_and_serve(edit connection: listener.Connection, line: [u8], config: C
     :admin(token) => {
       _ = verify(connection, token, config.admin_tokens)
       admin.serve(edit connection, config)
+    }
+    :worker(token, position) => {
+      name = WorkerName.of(verify(connection, token, config.worker_tokens))
+        else panic("the workers' names were checked at startup")
+      worker.serve(edit connection, name, position, config)
     }
   }
 }
