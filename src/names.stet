@@ -6,6 +6,9 @@ const max_name_size = 128
 // How far through the change log something is. The log only grows, and all workers share it.
 pub type Position = u64
 
+// Later requests have higher ids.
+pub type RequestId = Int
+
 // Whoever a request is made for, such as one user of an app.
 pub type Caller = Text where is_name(it)
 pub type TableName = Text where is_name(it)

@@ -1,14 +1,14 @@
 // Decides where a request goes.
 import ./marks { Need, Source }
-import ./names { Position, WorkerName }
+import ./names { Position, RequestId, WorkerName }
 
 // A copy that's connected.
 pub data Candidate {
   name: WorkerName,
   position: Position,
   is_paused: Bool = false,
-  load: Int = 0,          // how many requests it has yet to answer
-  last_request: Int = 0,  // the id of the latest request that it was given
+  load: Int = 0,                // how many requests it has yet to answer
+  last_request: RequestId = 0,  // the latest request that it was given
 }
 
 pub type Route = to_copy(WorkerName) | to_main | wait | nowhere

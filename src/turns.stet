@@ -1,0 +1,71 @@
+// Makes one caller's requests take turns at each table. Otherwise a slow read from a lagging copy
+// could be answered after a later write or read, and show its caller the past.
+import ./names { RequestId, TableName }
+
+// A request holds its tables only while it's running. If one that's waiting did, a read of `orders`
+// and `users` that waited for a write to `orders` would hold up reads of `users`.
+data Place { id: RequestId, tables: Frozen<Set<TableName>>, is_running: Bool = false }
+
+spec fn share_a_table(first: Place, second: Place) -> Bool {
+  any name in first.tables.value { second.tables.has(name) }
+}
+
+// One caller's unfinished requests, in order of arrival.
+pub type Turns { places: List<Place> = [] }
+  // No two requests run on the same table at once.
+  claim every i in 0..@places.size, j in 0..@places.size {
+    if i != j and @places[i].is_running and @places[j].is_running {
+      not share_a_table(@places[i], @places[j])
+    }
+  }
+
+pub fn Turns.new() -> Turns { Turns {} }
+
+pub fn Turns.is_empty(self) -> Bool { @places.is_empty() }
+
+pub fn Turns.join(edit self, id: RequestId, tables: [TableName]) {
+  @places.push(Place { id, tables: Frozen.of(Set.of(tables)) })
+}
+
+fn Turns.index_of(self, id: RequestId) -> Size {
+  @places.find_where(place => place.id == id) else panic("the request has joined")
+}
+
+// Besides those that are running, a request stays behind any earlier one whose tables are all among
+// its own. That keeps a busy caller's requests in order, and whatever holds up the earlier one
+// would hold up this one anyway.
+fn Turns.is_held_up(self, index: Size) -> Bool {
+  require index < @places.size
+
+  // A request is never held up by one that's about other tables.
+  claim if result {
+    any i in 0..@places.size {
+      i != index and (@places[i].tables.is_empty() or share_a_table(@places[i], @places[index]))
+    }
+  }
+
+  tables = @places[index].tables
+  for i, other in @places {
+    if i == index { continue }
+    if other.is_running and tables.has_any(other.tables) { return true }
+    if i < index and tables.has_all(other.tables) { return true }
+  }
+
+  false
+}
+
+pub fn Turns.may_start(self, id: RequestId) -> Bool { not @is_held_up(@index_of(id)) }
+
+pub fn Turns.start(edit self, id: RequestId) {
+  index = @index_of(id)
+  if @is_held_up(index) { panic("a request starts only in its turn") }
+  @places[index].is_running = true
+}
+
+// The request keeps its place, so that it can be tried again.
+pub fn Turns.stop(edit self, id: RequestId) {
+  index = @index_of(id)
+  @places[index].is_running = false
+}
+
+pub fn Turns.leave(edit self, id: RequestId) { _ = @places.remove(@index_of(id)) }

@@ -1,0 +1,27 @@
+test "requests for the same table run one at a time, in order" {
+  var turns = Turns()
+  for id in 1..=3 { turns.join(id, ["orders"]) }
+  expect turns.may_start(1) and not turns.may_start(2)
+
+  turns.start(1)
+  turns.stop(1)
+  expect turns.may_start(1) and not turns.may_start(2)
+
+  turns.leave(1)
+  expect turns.may_start(2) and not turns.may_start(3)
+}
+
+test "a request that's waiting for one table doesn't hold up another" {
+  var turns = Turns()
+  turns.join(1, ["orders"])
+  turns.start(1)
+  turns.join(2, ["orders", "users"])
+  turns.join(3, ["users"])
+  expect not turns.may_start(2) and turns.may_start(3)
+
+  turns.start(3)
+  turns.leave(1)
+  expect not turns.may_start(2)
+  turns.leave(3)
+  expect turns.may_start(2)
+}
