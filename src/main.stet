@@ -37,7 +37,7 @@ fn main() {
   system.private_file_modes()  // so that this machine's other users can't read what it saves
   options = cli.read<Options>("relay")
   relay_config = config.load(Timing { silence: options.silence })
-  with saved_state.Store = database.open(), Board = switchboard.new() {
+  with saved_state.Store = database.open(), Board = switchboard.new(Clock.now()) {
     database.upkeep().run(() => run_listener(options.listen, relay_config))
   }
 }

@@ -23,6 +23,8 @@ pub State is saved_state.Stored {
   }
 }
 
+pub fn State.new() -> State { State {} }
+
 pub fn State.is_paused(self, name: WorkerName) -> Bool { @pauses.has(name) }
 
 pub fn State.pause(edit self, name: WorkerName, now: Moment) {

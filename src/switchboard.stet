@@ -1,33 +1,92 @@
-// The workers that are connected. Nothing here waits, and none of it outlives a restart.
-import shared_state { SharedState, Table, Visitor }
-import ./names { Position, WorkerName }
+// The workers that are connected, and the requests that are under way. Nothing here waits, and none
+// of it outlives a restart.
+import shared_state { KeyQueue, SharedState, Table, Tx, Visitor }
+import tasks
+import ./marks { Need, Source }
+import ./names { Caller, main_worker, Position, RequestId, TableName, WorkerName }
+import ./routing { Candidate, Route }
+import ./state { State }
+import ./turns { Turns }
 
 pub shared port Board = SharedState<Switchboard>
 
-data Worker { position: Position }
+pub const routes_changed = tasks.Notify.new()
+pub const turn_ended = tasks.Notify.new()     // derived from a caller
+pub const work_added = tasks.Notify.new()     // derived from a worker's name
+pub const attempt_ended = tasks.Notify.new()  // derived from a request's id
 
-pub type Switchboard { workers: Table<WorkerName, Worker> = Table() }
+pub type Kind = read | write
 
-fn Switchboard.visit_tables(edit self, edit visitor: Visitor) { @workers.visit(edit visitor) }
+// The relay never looks inside a query or its result.
+pub data Request { kind: Kind, caller: Caller, tables: List<TableName>, query: Frozen<Text> }
 
-pub fn new() -> SharedState<Switchboard> {
-  shared_state.new(Switchboard {}, Switchboard.visit_tables)
+// What a worker is sent.
+pub data Job { id: RequestId, kind: Kind, position: Position, query: Frozen<Text> }
+
+// How one attempt at a request ended. It's lost if its worker left, or was paused before it was
+// sent.
+pub type Outcome = answered(Source, Frozen<Text>) | too_large | lost
+
+type Stage = waiting | assigned(WorkerName) | ended(Outcome)
+
+data Entry { request: Request, stage: Stage = :waiting, tried: List<WorkerName> = [] }
+
+data Worker {
+  position: Position,
+  last_request: RequestId = 0,
+  unsent: KeyQueue<RequestId> = KeyQueue(),
+  unanswered: KeyQueue<RequestId> = KeyQueue(),  // These have been sent.
+}
+
+fn Worker.visit_tables(edit self, edit visitor: Visitor) {
+  @unsent.visit(edit visitor)
+  @unanswered.visit(edit visitor)
+}
+
+fn Worker.load(self) -> Int { @unsent.size() + @unanswered.size() }
+
+pub type Switchboard {
+  next_id: RequestId,
+  workers: Table<WorkerName, Worker> = Table(),
+  entries: Table<RequestId, Entry> = Table(),
+  turns: Table<Caller, Turns> = Table(),
+}
+
+fn Switchboard.visit_tables(edit self, edit visitor: Visitor) {
+  @workers.visit_with_rows(edit visitor, Worker.visit_tables)
+  @entries.visit(edit visitor)
+  @turns.visit(edit visitor)
+}
+
+// Ids count up from the time of day. So if a worker sends an old answer after the relay has
+// restarted, it isn't taken for the answer to someone else's request.
+pub fn new(now: Moment) -> SharedState<Switchboard> {
+  shared_state.new(Switchboard { next_id: now.micros() }, Switchboard.visit_tables)
 }
 
 // ## Workers
 
 // Returns false if that worker is already connected.
-pub fn Switchboard.join(edit self, name: WorkerName, position: Position) -> Bool {
+pub fn Switchboard.join(edit self, edit tx: Tx, name: WorkerName, position: Position) -> Bool {
   if @workers.has(name) { return false }
   @workers.put(name, Worker { position })
+  tx.wake_all(routes_changed)
   true
 }
 
-pub fn Switchboard.leave(edit self, name: WorkerName) { @workers.remove(name) }
+pub fn Switchboard.leave(edit self, edit tx: Tx, name: WorkerName) {
+  worker = @workers.get(name) else return
+  ids = worker.unanswered.keys() + worker.unsent.keys()
+  @workers.remove(name)
+  for id in ids { @end_attempt(edit tx, id, :lost) }
+  tx.wake_all(routes_changed)
+}
 
 // The latest report counts even if it's lower, since a copy may be restored from a backup.
-pub fn Switchboard.report(edit self, name: WorkerName, position: Position) {
+pub fn Switchboard.report(edit self, edit tx: Tx, name: WorkerName, position: Position) {
+  if position == @workers.at(name).position { return }
   @workers.at_to_edit(name).position = position
+  tx.wake_all(routes_changed)
 }
 
 // Returns none for a worker that isn't connected.
@@ -36,4 +95,164 @@ pub fn Switchboard.position(self, name: WorkerName) -> Position? { @workers.get(
 // The furthest point that any connected worker has reached.
 pub fn Switchboard.head(self) -> Position {
   @workers.keys().map(name => @workers.at(name).position).max() else 0
+}
+
+// How many requests a worker has been given and hasn't answered.
+pub fn Switchboard.load(self, name: WorkerName) -> Int { @workers.get(name)?.load() else 0 }
+
+// The copies that are connected, in order of name.
+pub fn Switchboard.copies(self, saved: State) -> List<Candidate> {
+  @workers.keys_where((name, _) => name != main_worker).sorted().map(name => {
+    worker = @workers.at(name)
+    Candidate {
+      name,
+      position: worker.position,
+      is_paused: saved.is_paused(name),
+      load: worker.load(),
+      last_request: worker.last_request,
+    }
+  })
+}
+
+// ## A request, as its caller's task sees it
+
+pub fn Switchboard.open(edit self, take request: Request) -> RequestId {
+  id = @next_id
+  @next_id += 1
+  @turns.get_or_insert(request.caller, Turns()).join(id, request.tables)
+  @entries.put(id, Entry { request })
+  id
+}
+
+pub fn Request.need(self, saved: State) -> Need { saved.marks.need(@caller, @tables) }
+
+pub fn Switchboard.is_turn_of(self, id: RequestId) -> Bool {
+  @turns.at(@entries.at(id).request.caller).may_start(id)
+}
+
+// No worker gets a read twice, so one that crashes its workers can't go round forever.
+pub fn Switchboard.route(self, saved: State, id: RequestId, may_wait: Bool) -> Route {
+  entry = @entries.at(id)
+  copies = @copies(saved).filter(candidate => not entry.tried.has(candidate.name))
+  has_main = @workers.has(main_worker) and not entry.tried.has(main_worker)
+  routing.choose(copies, has_main, entry.request.need(saved), may_wait)
+}
+
+// Gives a read to a worker, unless it has to wait or has nowhere to go. It has to be the read's
+// turn.
+pub fn Switchboard.dispatch_read(
+  edit self,
+  edit tx: Tx,
+  saved: State,
+  id: RequestId,
+  may_wait: Bool,
+) -> Route {
+  route = @route(saved, id, may_wait)
+  name = match route {
+    :to_copy(name) => name
+    :to_main => main_worker
+    :wait | :nowhere => return route
+  }
+
+  @take_turn(id)
+  @assign(edit tx, id, name)
+  route
+}
+
+fn Switchboard.take_turn(edit self, id: RequestId) {
+  @turns.at_to_edit(@entries.at(id).request.caller).start(id)
+}
+
+fn Switchboard.assign(edit self, edit tx: Tx, id: RequestId, name: WorkerName) {
+  edit entry = @entries.at_to_edit(id)
+  entry.stage = :assigned(name)
+  entry.tried.push(name)
+
+  edit worker = @workers.at_to_edit(name)
+  worker.unsent.push_back(id)
+  worker.last_request = id
+  tx.wake_all(work_added.derive_from_text(name))
+}
+
+pub fn Switchboard.outcome(self, id: RequestId) -> Outcome? {
+  if @entries.at(id).stage is :ended(outcome) { outcome } else { none }
+}
+
+// Puts a read back in line after an attempt has ended.
+pub fn Switchboard.retry(edit self, edit tx: Tx, id: RequestId) {
+  edit entry = @entries.at_to_edit(id)
+  entry.stage = :waiting
+  @turns.at_to_edit(entry.request.caller).stop(id)
+  tx.wake_all(turn_ended.derive_from_text(entry.request.caller))
+}
+
+// Ends a request at any stage. It's safe to repeat.
+pub fn Switchboard.close(edit self, edit tx: Tx, id: RequestId) {
+  entry = @entries.get(id) else return
+  if entry.stage is :assigned(name) { @workers.at_to_edit(name).unsent.remove(id) }
+  @remove(edit tx, id)
+}
+
+fn Switchboard.remove(edit self, edit tx: Tx, id: RequestId) {
+  caller = @entries.at(id).request.caller
+  @entries.remove(id)
+  @turns.at_to_edit(caller).leave(id)
+  if @turns.at(caller).is_empty() { @turns.remove(caller) }
+  tx.wake_all(turn_ended.derive_from_text(caller))
+}
+
+// ## A request, as its worker's tasks see it
+
+pub fn Switchboard.has_work_for(self, name: WorkerName) -> Bool {
+  not @workers.at(name).unsent.is_empty()
+}
+
+// Every job that's sent to a worker comes from here.
+pub fn Switchboard.take_job(edit self, edit tx: Tx, saved: State, name: WorkerName) -> Job? {
+  // A paused copy gets nothing, not even what was queued for it before the pause.
+  claim if saved.is_paused(name) { result is none }
+
+  if saved.is_paused(name) {
+    @recall(edit tx, name)
+    return none
+  }
+
+  edit worker = @workers.at_to_edit(name)
+  id = try worker.unsent.pop_front()
+  worker.unanswered.push_back(id)
+  request = @entries.at(id).request
+  Job { id, kind: request.kind, position: request.need(saved).position, query: request.query }
+}
+
+// Takes back the requests that a worker hasn't been sent yet.
+pub fn Switchboard.recall(edit self, edit tx: Tx, name: WorkerName) {
+  edit worker = @workers.get_to_edit(name) else return
+  ids = replace(edit worker.unsent, KeyQueue()).keys()
+  for id in ids { @end_attempt(edit tx, id, :lost) }
+}
+
+// `body` is none if it was too large to read. Returns false if the worker doesn't owe this answer.
+pub fn Switchboard.answer(
+  edit self,
+  edit tx: Tx,
+  name: WorkerName,
+  id: RequestId,
+  position: Position,
+  body: Frozen<Text>?,
+) -> Bool {
+  if not @workers.at(name).unanswered.has(id) { return false }
+  @workers.at_to_edit(name).unanswered.remove(id)
+
+  // An answer may come from a snapshot that's older than the worker's last report.
+  @report(edit tx, name, max(position, @workers.at(name).position))
+
+  source = Source { position, is_main: name == main_worker }
+  @end_attempt(edit tx, id, if body is some(text) { :answered(source, text) } else { :too_large })
+  true
+}
+
+fn Switchboard.end_attempt(edit self, edit tx: Tx, id: RequestId, take outcome: Outcome) {
+  edit entry = @entries.get_to_edit(id) else return  // Its caller has stopped waiting.
+  entry.stage = :ended(outcome)
+  tx.wake_all(attempt_ended.derive(id))
 }

@@ -13,7 +13,7 @@ const max_line_size = 1 << 20
 unique type Member { name: WorkerName } cleanup leave(name)
 
 fn leave(name: WorkerName) {
-  shared_state.change(Board, (board, _) => board.leave(name))
+  shared_state.change(Board, (board, tx) => board.leave(edit tx, name))
   Log.line("worker {name} left")
 }
 
@@ -23,7 +23,10 @@ pub fn serve(
   position: Position,
   config: Config,
 ) {
-  if not shared_state.change(Board, (board, _) => board.join(name, position)) { fail Refusal.taken }
+  if not shared_state.change(Board, (board, tx) => board.join(edit tx, name, position)) {
+    fail Refusal.taken
+  }
+
   member = Member { name }
   Log.line("worker {name} joined at {position}")
 
@@ -38,7 +41,8 @@ fn read_messages(edit connection: listener.Connection, name: WorkerName) {
     line = connection.read_line(max_line_size)
     message = protocol.parse_worker_message(line) else fail Refusal.bad
     match message {
-      :at(position) => shared_state.change(Board, (board, _) => board.report(name, position))
+      :at(position) =>
+        shared_state.change(Board, (board, tx) => board.report(edit tx, name, position))
     }
   }
 }
