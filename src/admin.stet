@@ -16,7 +16,7 @@ pub fn serve(edit connection: listener.Connection, config: Config) {
   loop {
     connection.mark_idle()
     line = connection.read_line(max_line_size)
-    command = protocol.parse_admin_command(line) else return connection.send(Refusal.bad.line())
+    command = protocol.parse_admin_command(line) else fail Refusal.bad
     connection.send(run(command, config) catch refusal { refusal.line() })
   }
 }
@@ -38,17 +38,21 @@ fn all_workers(config: Config) -> List<WorkerName> { [main_worker] + config.copi
 
 fn listing(lines: [Text]) -> Text { "OK {lines.size}\n{lines.join("\n")}\n" }
 
-type Condition = serving | paused | offline
+// A copy that's draining has been paused, and still owes answers to earlier reads.
+type Condition = serving | draining | paused | offline
 
 fn condition(board: Switchboard, saved: State, name: WorkerName) -> Condition {
-  if saved.is_paused(name) { return :paused }
+  if saved.is_paused(name) {
+    return if board.load(name) > 0 { :draining } else { :paused }
+  }
+
   if board.position(name) is none { :offline } else { :serving }
 }
 
 fn status_line(board: Switchboard, saved: State, name: WorkerName) -> Text {
   summary = "{name} {condition(board, saved, name).name}"
   position = board.position(name) else return summary
-  "{summary} position={position} lag={board.head() - position}"
+  "{summary} position={position} lag={board.head() - position} load={board.load(name)}"
 }
 
 // A copy needn't be connected, since it may be stopped for its maintenance.
@@ -62,5 +66,10 @@ fn set_paused(name: WorkerName, is_paused: Bool, config: Config) -> Text {
     fail Refusal.storage
   }
 
-  "OK\n"
+  saved = database.state()
+  shared_state.change(Board, (board, tx) => {
+    if saved.is_paused(name) { board.recall(edit tx, name) }
+    tx.wake_all(switchboard.routes_changed)
+    "OK {condition(board, saved, name).name}\n"
+  })
 }

@@ -3,19 +3,22 @@ import server/config as server_config { Tokens }
 import ./names { main_worker, WorkerName }
 
 pub data Timing {
+  wait: Duration,     // how long a read waits for a copy to catch up
+  timeout: Duration,  // how long a request waits for its turn, and then for an answer
   silence: Duration,  // how long a worker may say nothing before it's dropped
 }
 
 pub data Config {
   timing: Timing,
+  app_tokens: Tokens,
   admin_tokens: Tokens,
   worker_tokens: Tokens,
   copies: List<WorkerName>,  // every copy that has a token, in order of name
 }
 
 pub fn load(timing: Timing) -> Config {
-  if timing.silence <= 0s {
-    fail server_config.exit_error(2, "--silence has to be more than 0")
+  if timing.timeout <= 0s or timing.silence <= 0s {
+    fail server_config.exit_error(2, "--timeout and --silence have to be more than 0")
   }
 
   worker_tokens = server_config.tokens_from_env("WORKER_TOKENS")
@@ -30,6 +33,7 @@ pub fn load(timing: Timing) -> Config {
     if name != main_worker { copies.push(name) }
   }
 
+  app_tokens = server_config.tokens_from_env("APP_TOKENS")
   admin_tokens = server_config.tokens_from_env("ADMIN_TOKENS")
-  Config { timing, admin_tokens, worker_tokens, copies }
+  Config { timing, app_tokens, admin_tokens, worker_tokens, copies }
 }

@@ -16,6 +16,8 @@ import ./talk
 
 data Options is cli.Cli {
   listen: net.Address,      // where apps, workers and administrators connect
+  wait: Duration = 100ms,   // how long a read waits for a copy to catch up
+  timeout: Duration = 30s,  // how long a request waits for its turn, and then for an answer
   silence: Duration = 10s,  // how long a worker may say nothing before it's dropped
 }
 
@@ -35,9 +37,9 @@ fn run_listener(address: net.Address, relay_config: Config) {
 // other failure.
 fn main() {
   system.private_file_modes()  // so that this machine's other users can't read what it saves
-  options = cli.read<Options>("relay")
-  relay_config = config.load(Timing { silence: options.silence })
+  Options { listen: address, wait, timeout, silence } = cli.read<Options>("relay")
+  relay_config = config.load(Timing { wait, timeout, silence })
   with saved_state.Store = database.open(), Board = switchboard.new(Clock.now()) {
-    database.upkeep().run(() => run_listener(options.listen, relay_config))
+    database.upkeep().run(() => run_listener(address, relay_config))
   }
 }

@@ -3,12 +3,19 @@ import server/scenarios { power_loss, start, stored_rows, wait, write_bytes }
 
 with scenarios
 
+const worker_tokens =
+  "main:main-token-0123456789,east:east-token-0123456789,west:west-token-0123456789"
+
+// The wait is longer than the default, since each step of a scene takes up to 100 ms.
 fn with_relay(scene: fn()) {
   scenarios.run(
     main,
     settings: [
-      "--listen", "127.0.0.1:8090", "ADMIN_TOKENS=dba:admin-token-0123456789",
-      "WORKER_TOKENS=main:main-token-0123456789,east:east-token-0123456789,west:west-token-0123456789",
+      "--listen=127.0.0.1:8090",
+      "--wait=1s",
+      "APP_TOKENS=shop:app-token-0123456789",
+      "ADMIN_TOKENS=dba:admin-token-0123456789",
+      "WORKER_TOKENS={worker_tokens}",
     ],
     scene,
   )
@@ -33,6 +40,48 @@ fn tell(connection: Str, line: Str) {
 
 fn status() -> List<Text> { ask("admin", "STATUS").lines().map(line => "{line}") }
 
+// Returns what has arrived on a connection, or arrives within a moment.
+fn receive(connection: Str) -> Text {
+  write_bytes(connection, "", 10ms).bytes().utf8_lossy().trim_end()
+}
+
+fn sign_in_app(connection: Str) { expect ask(connection, "APP app-token-0123456789") == "OK" }
+
+// Runs a scene with an administrator, two app connections, the main worker at 100 and east at 80.
+fn with_cluster(scene: fn()) {
+  with_relay(() => {
+    connect_cluster()
+    scene()
+  })
+}
+
+fn connect_cluster() {
+  sign_in_admin()
+  for connection in ["app", "other"] { sign_in_app(connection) }
+  join("main", 100)
+  join("east", 80)
+}
+
+// Checks that a worker has been sent just this job, whose id is left out, and returns the id.
+fn expect_job(worker: Str, expected: Str) -> Text {
+  line = receive(worker)
+  id = line.words().get(1) else "none"
+  expect line.replace(" {id} ", " ") == expected
+  id
+}
+
+// Plays a worker that answers one job, which it has to have been sent already.
+fn serve(worker: Str, job: Str, position: Int) {
+  tell(worker, "ANSWER {expect_job(worker, job)} {position} rows")
+}
+
+// Checks that a read goes straight to that worker, and that it needs that position.
+fn expect_read(caller_and_tables: Str, worker: Str, needs: Int, at: Int) {
+  tell("app", "READ {caller_and_tables} q")
+  serve(worker, "READ {needs} q", at)
+  expect receive("app") == "OK {worker} {at} rows"
+}
+
 // ## Signing in and pausing
 
 test "nothing runs without the right token" {
@@ -41,6 +90,7 @@ test "nothing runs without the right token" {
       ("ADMIN wrong", "ERR denied\n"),
       ("ADMIN east-token-0123456789", "ERR denied\n"),
       ("WORKER admin-token-0123456789 5", "ERR denied\n"),
+      ("APP admin-token-0123456789", "ERR denied\n"),
       ("PAUSE east", "ERR bad\n"),
     )
     reply = write_bytes("stranger", "{greeting}\nPAUSE east\n", 1s)
@@ -61,14 +111,14 @@ test "only a copy that has a token can be paused" {
 test "a pause is saved until the copy is resumed" {
   with_relay(() => {
     sign_in_admin()
-    for _ in 0..2 { expect ask("admin", "PAUSE east") == "OK" }
+    for _ in 0..2 { expect ask("admin", "PAUSE east") == "OK paused" }
     power_loss()
     start([])
     expect stored_rows("pauses").size == 1
 
     scenarios.close("admin")
     sign_in_admin()
-    expect ask("admin", "RESUME east") == "OK"
+    expect ask("admin", "RESUME east") == "OK offline"
     expect stored_rows("pauses").is_empty()
   })
 }
@@ -83,13 +133,13 @@ test "the status shows how far each worker has got" {
     tell("east", "AT 95")
     expect status() == [
       "OK 3",
-      "main serving position=100 lag=0",
-      "east serving position=95 lag=5",
+      "main serving position=100 lag=0 load=0",
+      "east serving position=95 lag=5 load=0",
       "west offline",
     ]
 
-    for name in ["east", "west"] { expect ask("admin", "PAUSE {name}") == "OK" }
-    expect status()[2..] == ["east paused position=95 lag=5", "west paused"]
+    for name in ["east", "west"] { expect ask("admin", "PAUSE {name}") == "OK paused" }
+    expect status()[2..] == ["east paused position=95 lag=5 load=0", "west paused"]
   })
 }
 
@@ -111,6 +161,95 @@ test "a worker that falls silent or sends nonsense is dropped" {
     wait(6s)
     tell("main", "AT 100")
     wait(6s)
-    expect status()[1..] == ["main serving position=100 lag=0", "east offline", "west offline"]
+    expect status()[1..]
+      == ["main serving position=100 lag=0 load=0", "east offline", "west offline"]
+  })
+}
+
+// ## Reads
+
+test "a read goes to a copy, and its query and result pass through untouched" {
+  with_cluster(() => {
+    tell("app", "READ ann orders SELECT  'é', 1")
+    id = expect_job("east", "READ 0 SELECT  'é', 1")
+    _ = write_bytes("east", concat(["ANSWER {id} 80 a  ", [255], "\n"]), 1ms)
+    expect write_bytes("app", "", 1s).bytes() == concat(["OK east 80 a  ", [255], "\n"])
+  })
+}
+
+test "a caller who has seen a table isn't sent to a copy that's further back" {
+  with_cluster(() => {
+    expect_read("ann orders", "east", needs: 0, at: 90)
+    join("west", 85)
+    for _ in 0..2 { expect_read("ann Orders", "east", needs: 90, at: 90) }
+    expect_read("ann users", "west", needs: 0, at: 85)
+    expect_read("bo orders", "east", needs: 0, at: 90)
+  })
+}
+
+test "a read waits briefly for a copy to catch up, and otherwise uses the main worker" {
+  with_cluster(() => {
+    expect_read("ann orders", "east", needs: 0, at: 90)
+    tell("east", "AT 70")
+
+    tell("app", "READ ann orders q")
+    expect receive("main") == "" and receive("east") == ""
+    if each(true, false) {
+      serve_after("east", "AT 90", "READ 90 q", 90)
+      expect receive("app") == "OK east 90 rows"
+    } else {
+      wait(1s)
+      serve("main", "READ 90 q", 100)
+      expect receive("app") == "OK main 100 rows"
+    }
+  })
+}
+
+// Plays a worker whose line gets it a job at once.
+fn serve_after(worker: Str, line: Str, job: Str, position: Int) {
+  sent = write_bytes(worker, "{line}\n", 10ms).bytes().utf8_lossy().trim_end()
+  id = sent.words().get(1) else "none"
+  expect sent.replace(" {id} ", " ") == job
+  tell(worker, "ANSWER {id} {position} rows")
+}
+
+test "a paused copy finishes its reads, and gets no more until it's resumed" {
+  with_cluster(() => {
+    tell("app", "READ ann orders q")
+    id = expect_job("east", "READ 0 q")
+    expect ask("admin", "PAUSE east") == "OK draining"
+    tell("east", "ANSWER {id} 80 rows")
+    expect receive("app") == "OK east 80 rows"
+    expect ask("admin", "PAUSE east") == "OK paused"
+    expect_read("bo orders", "main", needs: 0, at: 100)
+
+    scenarios.close("east")
+    wait(10ms)
+    join("east", 100)
+    expect_read("cy orders", "main", needs: 0, at: 100)
+    expect receive("east") == ""
+
+    expect ask("admin", "RESUME east") == "OK serving"
+    expect_read("bo orders", "east", needs: 100, at: 100)
+  })
+}
+
+test "a read moves on if its copy leaves" {
+  with_cluster(() => {
+    tell("app", "READ ann orders q")
+    _ = expect_job("east", "READ 0 q")
+    scenarios.close("east")
+    serve("main", "READ 0 q", 100)
+    expect receive("app") == "OK main 100 rows"
+  })
+}
+
+test "an answer from the past is never shown, even from the main worker" {
+  with_cluster(() => {
+    expect_read("ann orders", "east", needs: 0, at: 90)
+    tell("app", "READ ann orders q")
+    serve("east", "READ 90 q", 89)
+    serve("main", "READ 90 q", 89)
+    expect receive("app") == "ERR unavailable"
   })
 }

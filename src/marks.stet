@@ -40,6 +40,10 @@ fn Marks.get(self, caller: Caller, table_name: TableName) -> Mark {
   @rows.get((caller, table_name)) else Mark {}
 }
 
+pub fn Marks.has_all(self, caller: Caller, tables: [TableName]) -> Bool {
+  tables.all(name => @rows.has((caller, name)))
+}
+
 pub fn Marks.need(self, caller: Caller, tables: [TableName]) -> Need {
   // A read needs all that its caller has written or seen in these tables, and nothing more.
   claim every name in tables { @mark(caller, name).position <= result.position }
@@ -99,6 +103,15 @@ pub fn Marks.record(edit self, caller: Caller, tables: [TableName], source: Sour
   for name in tables {
     @rows.put((caller, name), @get(caller, name).after_answer(source))
   }
+}
+
+pub fn Marks.would_change(self, caller: Caller, tables: [TableName], source: Source) -> Bool {
+  // It's safe to skip `record` when this is false.
+  claim result == any name in tables {
+    @mark(caller, name).after_answer(source) != @mark(caller, name)
+  }
+
+  tables.any(name => @get(caller, name).after_answer(source) != @get(caller, name))
 }
 
 // ## The harm that must never happen

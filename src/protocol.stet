@@ -1,15 +1,19 @@
-// Parses the lines that clients send. Each parser returns none for a line that isn't valid.
-import ./names { Position, WorkerName }
+// The lines that the relay reads and sends. Each parser returns none for a line that isn't valid.
+import ./names { Caller, Position, RequestId, TableName, WorkerName }
+import ./switchboard { Answer, Job, Payload, Request }
+
+const max_tables = 256  // in one request
 
 // The first line of a connection.
-pub type Greeting = admin(token: Text) | worker(token: Text, position: Position)
+pub type Greeting = app(token: Text) | admin(token: Text) | worker(token: Text, position: Position)
 
-pub type WorkerMessage = at(Position)
+pub type WorkerMessage = at(Position) | answer(id: RequestId, position: Position, body: Payload)
 
 pub type AdminCommand = pause(WorkerName) | resume(WorkerName) | status
 
 pub fn parse_greeting(line: [u8]) -> Greeting? {
   match (try line.utf8()).words().list() {
+    ["APP", token] => :app(token)
     ["ADMIN", token] => :admin(token)
     ["WORKER", token, position] => :worker(token, try position.to_u64())
     else => none
@@ -26,5 +30,39 @@ pub fn parse_admin_command(line: [u8]) -> AdminCommand? {
 }
 
 pub fn parse_worker_message(line: [u8]) -> WorkerMessage? {
-  :at(try (try line.strip_prefix("AT ")).to_u64())
+  if line.strip_prefix("AT ") is some(position) { return :at(try position.to_u64()) }
+  (id, after_id) = (try line.strip_prefix("ANSWER ")).cut(' ')
+  (position, body) = (try after_id).cut(' ')
+  :answer(try id.to_int(), try position.to_u64(), Frozen.of(copy (body else [])))
+}
+
+pub fn parse_request(line: [u8]) -> Request? {
+  (caller, after_caller) = (try line.strip_prefix("READ ")).cut(' ')
+  (tables, after_tables) = (try after_caller).cut(' ')
+  query = try after_tables
+  if query.is_empty() { return none }
+  Request {
+    caller: try Caller.of(try caller.utf8()),
+    tables: try parse_tables(try tables.utf8()),
+    query: Frozen.of(copy query),
+  }
+}
+
+// As in SQL, `Orders` and `orders` are the same table.
+fn parse_tables(list: Str) -> List<TableName>? {
+  var tables = List<TableName>()
+  for name in list.split(',') {
+    tables.push_unique(try TableName.of(name.lower_ascii()))
+    if tables.size > max_tables { return none }
+  }
+
+  tables
+}
+
+pub fn job_line(job: Job) -> List<u8> {
+  concat(["READ {job.id} {job.position} ", job.query.value, "\n"])
+}
+
+pub fn answer_line(answer: Answer) -> List<u8> {
+  concat(["OK {answer.worker} {answer.position} ", answer.body.value, "\n"])
 }

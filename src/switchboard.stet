@@ -15,17 +15,23 @@ pub const turn_ended = tasks.Notify.new()     // derived from a caller
 pub const work_added = tasks.Notify.new()     // derived from a worker's name
 pub const attempt_ended = tasks.Notify.new()  // derived from a request's id
 
-pub type Kind = read | write
+// A query or its result. The relay never looks inside one.
+pub type Payload = Frozen<List<u8>>
 
-// The relay never looks inside a query or its result.
-pub data Request { kind: Kind, caller: Caller, tables: List<TableName>, query: Frozen<Text> }
+pub data Request { caller: Caller, tables: List<TableName>, query: Payload }
 
 // What a worker is sent.
-pub data Job { id: RequestId, kind: Kind, position: Position, query: Frozen<Text> }
+pub data Job { id: RequestId, position: Position, query: Payload }
+
+pub data Answer { worker: WorkerName, position: Position, body: Payload }
+
+pub fn Answer.source(self) -> Source {
+  Source { position: @position, is_main: @worker == main_worker }
+}
 
 // How one attempt at a request ended. It's lost if its worker left, or was paused before it was
 // sent.
-pub type Outcome = answered(Source, Frozen<Text>) | too_large | lost
+pub type Outcome = answered(Answer) | too_large | lost
 
 type Stage = waiting | assigned(WorkerName) | ended(Outcome)
 
@@ -174,6 +180,8 @@ fn Switchboard.assign(edit self, edit tx: Tx, id: RequestId, name: WorkerName) {
   tx.wake_all(work_added.derive_from_text(name))
 }
 
+pub fn Switchboard.has_outcome(self, id: RequestId) -> Bool { @entries.at(id).stage is :ended(_) }
+
 pub fn Switchboard.outcome(self, id: RequestId) -> Outcome? {
   if @entries.at(id).stage is :ended(outcome) { outcome } else { none }
 }
@@ -221,7 +229,7 @@ pub fn Switchboard.take_job(edit self, edit tx: Tx, saved: State, name: WorkerNa
   id = try worker.unsent.pop_front()
   worker.unanswered.push_back(id)
   request = @entries.at(id).request
-  Job { id, kind: request.kind, position: request.need(saved).position, query: request.query }
+  Job { id, position: request.need(saved).position, query: request.query }
 }
 
 // Takes back the requests that a worker hasn't been sent yet.
@@ -238,7 +246,7 @@ pub fn Switchboard.answer(
   name: WorkerName,
   id: RequestId,
   position: Position,
-  body: Frozen<Text>?,
+  body: Payload?,
 ) -> Bool {
   if not @workers.at(name).unanswered.has(id) { return false }
   @workers.at_to_edit(name).unanswered.remove(id)
@@ -246,8 +254,8 @@ pub fn Switchboard.answer(
   // An answer may come from a snapshot that's older than the worker's last report.
   @report(edit tx, name, max(position, @workers.at(name).position))
 
-  source = Source { position, is_main: name == main_worker }
-  @end_attempt(edit tx, id, if body is some(text) { :answered(source, text) } else { :too_large })
+  answer = body.map(bytes => Answer { worker: name, position, body: bytes })
+  @end_attempt(edit tx, id, if answer is some(whole) { :answered(whole) } else { :too_large })
   true
 }
 

@@ -5,7 +5,7 @@ fn board_with(edit tx: Tx, workers: [WorkerName]) -> Switchboard {
 }
 
 fn Switchboard.open_read(edit self, caller: Caller) -> RequestId {
-  @open(Request { kind: :read, caller, tables: ["orders"], query: Frozen.of("query") })
+  @open(Request { caller, tables: ["orders"], query: Frozen.of([]) })
 }
 
 test "an answer counts only from the worker that owes it, and only once" {
@@ -16,9 +16,9 @@ test "an answer counts only from the worker that owes it, and only once" {
 
   expect board.take_job(edit tx, State(), "east")?.id == id
   expect not board.answer(edit tx, "main", id, 12, none)
-  expect board.answer(edit tx, "east", id, 12, Frozen.of("rows"))
+  expect board.answer(edit tx, "east", id, 12, Frozen.of([]))
   expect not board.answer(edit tx, "east", id, 12, none)
-  expect board.outcome(id) is some(:answered(Source { position: 12, is_main: false }, _))
+  expect board.outcome(id) is some(:answered(Answer { worker: "east", position: 12, .. }))
   expect board.position("east") == 12
 }
 

@@ -4,6 +4,7 @@ import server/auth_throttle
 import server/config as server_config { Tokens }
 import server/listener
 import ./admin
+import ./app
 import ./config { Config }
 import ./names { WorkerName }
 import ./protocol
@@ -14,9 +15,13 @@ const max_greeting_size = 1_024
 
 pub const options: listener.Options = listener.Options {
   files_per_connection: 0,
+  memory_per_connection: 2 << 20,  // the largest result, and its reply
   idle_timeout: 10m,
   request_read_timeout: 30s,
-  shutdown_timeout: 4s,
+
+  // Workers stay connected during the delay, so that the requests under way can finish.
+  shutdown_delay: 2s,
+  shutdown_timeout: 8s,
 }
 
 pub fn handle_connection(edit connection: listener.Connection, config: Config) {
@@ -30,6 +35,10 @@ pub fn handle_connection(edit connection: listener.Connection, config: Config) {
 fn sign_in_and_serve(edit connection: listener.Connection, line: [u8], config: Config) {
   greeting = protocol.parse_greeting(line) else fail Refusal.bad
   match greeting {
+    :app(token) => {
+      _ = verify(connection, token, config.app_tokens)
+      app.serve(edit connection, config.timing)
+    }
     :admin(token) => {
       _ = verify(connection, token, config.admin_tokens)
       admin.serve(edit connection, config)

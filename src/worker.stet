@@ -1,13 +1,17 @@
 // The connection of the main worker or a copy.
+import net
 import shared_state
+import tasks
 import server/listener
 import ./config { Config }
-import ./names { Position, WorkerName }
+import ./names { Position, RequestId, WorkerName }
 import ./protocol
 import ./refusal { Refusal }
-import ./switchboard { Board }
+import ./state { database }
+import ./switchboard { Board, Job, Payload }
 
 const max_line_size = 1 << 20
+const max_answer_prefix_size = 64  // enough for ANSWER, an id and a position
 
 // However the connection ends, even in a panic, this is dropped and the worker leaves.
 unique type Member { name: WorkerName } cleanup leave(name)
@@ -32,17 +36,61 @@ pub fn serve(
 
   connection.idle_timeout = config.timing.silence
   connection.send("OK\n")
-  read_messages(edit connection, member.name)
+  connection.flush()
+
+  // A separate task sends, so that answers are still read while the worker is slow to take a job.
+  socket = connection.socket
+  tasks.cancel_when(
+    () => read_messages(edit connection, member.name),
+    () => send_jobs(socket, name),
+  )
+}
+
+// Returns when the connection can't be written to, or this task is canceled.
+fn send_jobs(socket: net.Conn, name: WorkerName) {
+  work_added = switchboard.work_added.derive_from_text(name)
+  while work_added.wait_until(
+    forever,
+    () => shared_state.read(Board, board => board.has_work_for(name)),
+  ) {
+    job = take_job(name) else continue
+    socket.add(protocol.job_line(job)) catch _ { return }
+  }
+}
+
+fn take_job(name: WorkerName) -> Job? {
+  saved = database.state()
+  shared_state.change(Board, (board, tx) => board.take_job(edit tx, saved, name))
 }
 
 fn read_messages(edit connection: listener.Connection, name: WorkerName) {
   loop {
     connection.mark_idle()
-    line = connection.read_line(max_line_size)
+    line = connection.read_line(max_line_size) catch :too_long {
+      skip_large_answer(edit connection, name)
+      continue
+    }
+
     message = protocol.parse_worker_message(line) else fail Refusal.bad
     match message {
       :at(position) =>
         shared_state.change(Board, (board, tx) => board.report(edit tx, name, position))
+      :answer(id, position, body) => pass_on_answer(name, id, position, body)
     }
   }
+}
+
+// Only that one request fails. If the worker were dropped, the read would move on to the next, and
+// have them all dropped in turn.
+fn skip_large_answer(edit connection: listener.Connection, name: WorkerName) {
+  start = connection.buffered().first_items(max_answer_prefix_size)
+  some(:answer(id, position, _)) = protocol.parse_worker_message(start) else fail Refusal.too_long
+  connection.skip_line()
+  pass_on_answer(name, id, position, none)
+}
+
+fn pass_on_answer(name: WorkerName, id: RequestId, position: Position, body: Payload?) {
+  was_owed =
+    shared_state.change(Board, (board, tx) => board.answer(edit tx, name, id, position, body))
+  if not was_owed { fail Refusal.bad }
 }
