@@ -21,5 +21,8 @@ pub fn serve(edit connection: listener.Connection, timing: Timing) {
 
 fn respond(request: Request, timing: Timing) -> List<u8> {
   if listener.is_stopping() { fail Refusal.try_later }
-  protocol.answer_line(relay.run_read(request, timing))
+  protocol.answer_line(match request.kind {
+    :read => relay.run_read(request, timing)
+    :write => relay.run_write(request, timing)
+  })
 }

@@ -253,3 +253,137 @@ test "an answer from the past is never shown, even from the main worker" {
     expect receive("app") == "ERR unavailable"
   })
 }
+
+// ## Writes
+
+fn expect_write(caller_and_tables: Str, needs: Int, at: Int) {
+  tell("app", "WRITE {caller_and_tables} w")
+  serve("main", "WRITE {needs} w", at)
+  expect receive("app") == "OK main {at} rows"
+}
+
+// Checks that a read waits for a copy, and then goes to the main worker.
+fn expect_fallback(caller_and_tables: Str, needs: Int, at: Int) {
+  tell("app", "READ {caller_and_tables} q")
+  expect receive("main") == ""
+  wait(1s)
+  serve("main", "READ {needs} q", at)
+  expect receive("app") == "OK main {at} rows"
+}
+
+test "a caller reads their own write, and other tables and callers still use the copy" {
+  with_cluster(() => {
+    expect_write("ann orders", needs: 0, at: 101)
+    expect_read("ann users", "east", needs: 0, at: 80)
+    expect_read("bo orders", "east", needs: 0, at: 80)
+    expect_fallback("ann orders", needs: 101, at: 101)
+
+    tell("east", "AT 101")
+    expect_read("ann orders,users", "east", needs: 101, at: 101)
+  })
+}
+
+test "a write that's still running holds up only its caller's requests for its tables" {
+  with_cluster(() => {
+    sign_in_app("writer")
+    tell("writer", "WRITE ann orders w")
+    id = expect_job("main", "WRITE 0 w")
+    tell("other", "READ ann orders,users q")
+    expect receive("east") == "" and receive("main") == ""
+
+    expect_read("ann users", "east", needs: 0, at: 80)
+    expect_read("bo orders", "east", needs: 0, at: 80)
+
+    tell("east", "AT 101")
+    tell("main", "ANSWER {id} 101 done")
+    expect receive("writer") == "OK main 101 done"
+    serve("east", "READ 101 q", 101)
+    expect receive("other") == "OK east 101 rows"
+  })
+}
+
+test "a write doesn't overtake its caller's slow read of the same table" {
+  with_cluster(() => {
+    tell("app", "READ ann orders q")
+    id = expect_job("east", "READ 0 q")
+    tell("other", "WRITE ann orders w")
+    expect receive("main") == ""
+
+    tell("east", "ANSWER {id} 80 rows")
+    expect receive("app") == "OK east 80 rows"
+    serve("main", "WRITE 80 w", 101)
+    expect receive("other") == "OK main 101 rows"
+  })
+}
+
+test "without the main worker, writes are refused and copies still serve reads" {
+  with_cluster(() => {
+    scenarios.close("main")
+    wait(10ms)
+    expect ask("app", "WRITE ann orders w") == "ERR unavailable"
+    expect_read("ann orders", "east", needs: 0, at: 80)
+  })
+}
+
+test "a write whose answer is lost isn't sent again, and no copy is trusted to have it" {
+  with_cluster(() => {
+    tell("app", "WRITE ann orders w")
+    _ = expect_job("main", "WRITE 0 w")
+    scenarios.close("main")
+    expect receive("app") == "ERR unknown"
+    expect ask("app", "READ ann orders q") == "ERR unavailable"
+    expect_read("ann users", "east", needs: 0, at: 80)
+
+    join("main", 101)
+    expect_read("ann orders", "main", needs: 0, at: 101)
+    tell("east", "AT 101")
+    expect_read("ann orders", "east", needs: 101, at: 101)
+  })
+}
+
+// Lets time pass while both workers keep reporting.
+fn wait_with_heartbeats(time: Duration) {
+  for _ in 0..time.seconds() {
+    tell("main", "AT 100")
+    tell("east", "AT 80")
+    wait(1s)
+  }
+}
+
+test "a write that times out keeps its tables until the main worker is done with it" {
+  with_cluster(() => {
+    tell("app", "WRITE ann orders w")
+    id = expect_job("main", "WRITE 0 w")
+    wait_with_heartbeats(31s)
+    expect receive("app") == "ERR unknown"
+
+    tell("app", "READ ann orders q")
+    wait_with_heartbeats(31s)
+    expect receive("app") == "ERR busy"
+
+    tell("main", "ANSWER {id} 101 done")
+    expect_read("ann orders", "main", needs: 0, at: 101)
+  })
+}
+
+test "a read that times out frees its tables, and its late answer goes nowhere" {
+  with_cluster(() => {
+    tell("app", "READ ann orders q")
+    id = expect_job("east", "READ 0 q")
+    wait_with_heartbeats(31s)
+    expect receive("app") == "ERR timeout"
+
+    expect_write("ann orders", needs: 0, at: 101)
+    tell("east", "ANSWER {id} 80 rows")
+    expect receive("app") == ""
+  })
+}
+
+test "a write is remembered even if its app hangs up first" {
+  with_cluster(() => {
+    tell("other", "WRITE ann orders w")
+    scenarios.close("other")
+    serve("main", "WRITE 0 w", 101)
+    expect_fallback("ann orders", needs: 101, at: 101)
+  })
+}

@@ -1,6 +1,6 @@
 // The lines that the relay reads and sends. Each parser returns none for a line that isn't valid.
 import ./names { Caller, Position, RequestId, TableName, WorkerName }
-import ./switchboard { Answer, Job, Payload, Request }
+import ./switchboard { Answer, Job, Kind, Payload, Request }
 
 const max_tables = 256  // in one request
 
@@ -36,12 +36,19 @@ pub fn parse_worker_message(line: [u8]) -> WorkerMessage? {
   :answer(try id.to_int(), try position.to_u64(), Frozen.of(copy (body else [])))
 }
 
+table verb_for(kind: Kind) -> Str {
+  :read  => "READ"
+  :write => "WRITE"
+}
+
 pub fn parse_request(line: [u8]) -> Request? {
-  (caller, after_caller) = (try line.strip_prefix("READ ")).cut(' ')
+  (verb, after_verb) = line.cut(' ')
+  (caller, after_caller) = (try after_verb).cut(' ')
   (tables, after_tables) = (try after_caller).cut(' ')
   query = try after_tables
   if query.is_empty() { return none }
   Request {
+    kind: try Kind.all.first_where(kind => verb == verb_for(kind)),
     caller: try Caller.of(try caller.utf8()),
     tables: try parse_tables(try tables.utf8()),
     query: Frozen.of(copy query),
@@ -60,7 +67,7 @@ fn parse_tables(list: Str) -> List<TableName>? {
 }
 
 pub fn job_line(job: Job) -> List<u8> {
-  concat(["READ {job.id} {job.position} ", job.query.value, "\n"])
+  concat(["{verb_for(job.kind)} {job.id} {job.position} ", job.query.value, "\n"])
 }
 
 pub fn answer_line(answer: Answer) -> List<u8> {

@@ -10,6 +10,7 @@ pub type Refusal =
   | busy          // The caller's other requests kept one of its tables for too long.
   | timeout       // A read's worker didn't answer in time.
   | too_large     // A read's result was over the limit.
+  | unknown       // A write may have taken effect. After any other refusal, it hasn't.
   | full          // There's no memory to remember another caller or table.
   | storage       // The relay couldn't save to its disk.
 

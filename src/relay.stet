@@ -3,7 +3,9 @@ import shared_state
 import tasks
 import server/config as server_config
 import server/rules
+import server/saved_state
 import ./config { Timing }
+import ./marks { Marks }
 import ./names { RequestId }
 import ./refusal { Refusal }
 import ./state { database }
@@ -25,6 +27,8 @@ fn open(request: Request) -> Ticket {
 
   Ticket { id: shared_state.change(Board, (board, _) => board.open(request)) }
 }
+
+// ## Reads
 
 pub fn run_read(request: Request, timing: Timing) -> Answer {
   // Nothing is shown to a caller until it has been checked against their marks, and remembered.
@@ -80,6 +84,45 @@ fn has_to_wait(id: RequestId) -> Bool {
   shared_state.read(Board, board => board.route(saved, id, may_wait: true) is :wait)
 }
 
+// The request holds its tables, so its marks can't move between this check and its reply.
+fn is_fresh_enough(request: Request, answer: Answer) -> Bool {
+  request.need(database.state()).is_met_by(answer.source())
+}
+
+// ## Writes
+
+pub fn run_write(request: Request, timing: Timing) -> Answer {
+  // A write is handed over at most once, and only after the disk says that it may have happened.
+  claim dispatch_write.calls.size <= 1
+  claim before dispatch_write(_) { save_doubt(request) returned _ }
+
+  // From then on, its caller is never told that it didn't happen.
+  claim if fails and dispatch_write(_) returned true { fails Refusal.unknown }
+
+  ticket = open(request)
+  wait_for_turn(ticket.id, request, timing)
+  if not shared_state.read(Board, board => board.has_main()) { fail Refusal.unavailable }
+  shared_state.change(Board, (board, _) => board.take_turn(ticket.id))
+
+  save_doubt(request)
+  if not dispatch_write(ticket.id) { fail Refusal.unavailable }
+  some(:answered(answer)) = wait_for_outcome(ticket.id, timing) else fail Refusal.unknown
+
+  // If this can't be saved, the doubt stays, and sends the caller's next read to the main worker.
+  remember(request, answer) catch _ {}
+  answer
+}
+
+fn save_doubt(request: Request) {
+  save_marks(marks => marks.begin_write(request.caller, request.tables))
+}
+
+fn dispatch_write(id: RequestId) -> Bool {
+  shared_state.change(Board, (board, tx) => board.dispatch_write(edit tx, id))
+}
+
+// ## Steps that reads and writes share
+
 fn wait_for_turn(id: RequestId, request: Request, timing: Timing) {
   has_turn = turn_ended.derive_from_text(request.caller)
     .wait_until(timing.timeout, () => shared_state.read(Board, board => board.is_turn_of(id)))
@@ -93,20 +136,18 @@ fn wait_for_outcome(id: RequestId, timing: Timing) -> Outcome? {
   shared_state.read(Board, board => board.outcome(id))
 }
 
-// The request holds its tables, so its marks can't move between this check and its reply.
-fn is_fresh_enough(request: Request, answer: Answer) -> Bool {
-  request.need(database.state()).is_met_by(answer.source())
-}
-
 // Returns once the caller's marks are on disk. Most of a quiet table's answers don't move them.
 fn remember(request: Request, answer: Answer) {
   source = answer.source()
   if not database.state().marks.would_change(request.caller, request.tables, source) { return }
-  database.change(
-    rules.no_caller(),
-    (state, _) => state.marks.record(request.caller, request.tables, source),
-  ) catch e {
-    Log.line("can't save what a caller has seen: {e}")
+  save_marks(marks => marks.record(request.caller, request.tables, source))
+}
+
+fn save_marks(make_edit: pure fn(edit Marks) uses nothing) {
+  claim if succeeds { saved_state.Database.change returned _ }
+
+  database.change(rules.no_caller(), (state, _) => make_edit(edit state.marks)) catch e {
+    Log.line("can't save a caller's marks: {e}")
     fail Refusal.storage
   }
 }

@@ -18,10 +18,11 @@ pub const attempt_ended = tasks.Notify.new()  // derived from a request's id
 // A query or its result. The relay never looks inside one.
 pub type Payload = Frozen<List<u8>>
 
-pub data Request { caller: Caller, tables: List<TableName>, query: Payload }
+pub type Kind = read | write
+pub data Request { kind: Kind, caller: Caller, tables: List<TableName>, query: Payload }
 
 // What a worker is sent.
-pub data Job { id: RequestId, position: Position, query: Payload }
+pub data Job { id: RequestId, kind: Kind, position: Position, query: Payload }
 
 pub data Answer { worker: WorkerName, position: Position, body: Payload }
 
@@ -33,7 +34,11 @@ pub fn Answer.source(self) -> Source {
 // sent.
 pub type Outcome = answered(Answer) | too_large | lost
 
-type Stage = waiting | assigned(WorkerName) | ended(Outcome)
+type Stage =
+  | waiting
+  | assigned(WorkerName)
+  | ended(Outcome)
+  | abandoned  // The main worker is still running this write, but its caller has stopped waiting.
 
 data Entry { request: Request, stage: Stage = :waiting, tried: List<WorkerName> = [] }
 
@@ -98,6 +103,8 @@ pub fn Switchboard.report(edit self, edit tx: Tx, name: WorkerName, position: Po
 // Returns none for a worker that isn't connected.
 pub fn Switchboard.position(self, name: WorkerName) -> Position? { @workers.get(name)?.position }
 
+pub fn Switchboard.has_main(self) -> Bool { @workers.has(main_worker) }
+
 // The furthest point that any connected worker has reached.
 pub fn Switchboard.head(self) -> Position {
   @workers.keys().map(name => @workers.at(name).position).max() else 0
@@ -140,7 +147,7 @@ pub fn Switchboard.is_turn_of(self, id: RequestId) -> Bool {
 pub fn Switchboard.route(self, saved: State, id: RequestId, may_wait: Bool) -> Route {
   entry = @entries.at(id)
   copies = @copies(saved).filter(candidate => not entry.tried.has(candidate.name))
-  has_main = @workers.has(main_worker) and not entry.tried.has(main_worker)
+  has_main = @has_main() and not entry.tried.has(main_worker)
   routing.choose(copies, has_main, entry.request.need(saved), may_wait)
 }
 
@@ -165,7 +172,15 @@ pub fn Switchboard.dispatch_read(
   route
 }
 
-fn Switchboard.take_turn(edit self, id: RequestId) {
+// Gives a write to the main worker, or returns false if that isn't connected. The write has to have
+// taken its turn.
+pub fn Switchboard.dispatch_write(edit self, edit tx: Tx, id: RequestId) -> Bool {
+  if not @has_main() { return false }
+  @assign(edit tx, id, main_worker)
+  true
+}
+
+pub fn Switchboard.take_turn(edit self, id: RequestId) {
   @turns.at_to_edit(@entries.at(id).request.caller).start(id)
 }
 
@@ -197,7 +212,21 @@ pub fn Switchboard.retry(edit self, edit tx: Tx, id: RequestId) {
 // Ends a request at any stage. It's safe to repeat.
 pub fn Switchboard.close(edit self, edit tx: Tx, id: RequestId) {
   entry = @entries.get(id) else return
-  if entry.stage is :assigned(name) { @workers.at_to_edit(name).unsent.remove(id) }
+  match entry.stage {
+    :waiting | :ended(_) => {}
+    :abandoned => return
+    :assigned(name) => {
+      // A write that has been sent keeps its tables until the main worker is done with it.
+      // Otherwise a read could settle the caller's doubt just before the write took effect.
+      if entry.request.kind is :write and @workers.at(name).unanswered.has(id) {
+        @entries.at_to_edit(id).stage = :abandoned
+        return
+      }
+
+      @workers.at_to_edit(name).unsent.remove(id)
+    }
+  }
+
   @remove(edit tx, id)
 }
 
@@ -229,7 +258,7 @@ pub fn Switchboard.take_job(edit self, edit tx: Tx, saved: State, name: WorkerNa
   id = try worker.unsent.pop_front()
   worker.unanswered.push_back(id)
   request = @entries.at(id).request
-  Job { id, position: request.need(saved).position, query: request.query }
+  Job { id, kind: request.kind, position: request.need(saved).position, query: request.query }
 }
 
 // Takes back the requests that a worker hasn't been sent yet.
@@ -260,7 +289,8 @@ pub fn Switchboard.answer(
 }
 
 fn Switchboard.end_attempt(edit self, edit tx: Tx, id: RequestId, take outcome: Outcome) {
-  edit entry = @entries.get_to_edit(id) else return  // Its caller has stopped waiting.
+  edit entry = @entries.get_to_edit(id) else return  // It's a read that has been closed.
+  if entry.stage is :abandoned { return @remove(edit tx, id) }
   entry.stage = :ended(outcome)
   tx.wake_all(attempt_ended.derive(id))
 }

@@ -5,7 +5,7 @@ fn board_with(edit tx: Tx, workers: [WorkerName]) -> Switchboard {
 }
 
 fn Switchboard.open_read(edit self, caller: Caller) -> RequestId {
-  @open(Request { caller, tables: ["orders"], query: Frozen.of([]) })
+  @open(Request { kind: :read, caller, tables: ["orders"], query: Frozen.of([]) })
 }
 
 test "an answer counts only from the worker that owes it, and only once" {
