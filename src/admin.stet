@@ -2,7 +2,9 @@
 import shared_state
 import server/listener
 import server/rules
+import server/saved_state
 import ./config { Config }
+import ./forecast { Forecast, Spread }
 import ./names { main_worker, WorkerName }
 import ./protocol { AdminCommand }
 import ./refusal { Refusal }
@@ -25,6 +27,7 @@ fn run(command: AdminCommand, config: Config) -> Text {
   match command {
     :pause(name) => set_paused(name, true, config)
     :resume(name) => set_paused(name, false, config)
+    :preview(plan) => listing(preview(plan, config))
     :status => {
       saved = database.state()
       listing(shared_state.read(Board, board => {
@@ -72,4 +75,39 @@ fn set_paused(name: WorkerName, is_paused: Bool, config: Config) -> Text {
     tx.wake_all(switchboard.routes_changed)
     "OK {condition(board, saved, name).name}\n"
   })
+}
+
+// Returns a summary, and then a line for each worker.
+fn preview(plan: [WorkerName], config: Config) -> List<Text> {
+  claim shared_state.change never called
+  claim saved_state.Database.change never called
+
+  if not plan.all(name => config.copies.has(name)) { fail Refusal.no_such_copy }
+  saved = database.state()
+  now = Clock.monotonic()
+  (groups, copies, has_main) = shared_state.read(
+    Board,
+    board => (board.history.recent_reads(now), board.copies(saved), board.has_main()),
+  )
+
+  serving = copies.filter(candidate => not candidate.is_paused).map(candidate => candidate.name)
+  Forecast { reads, moved, before, after } = forecast.preview(groups, serving, plan)
+
+  // Without the main worker, a read that no copy can serve is refused.
+  left_over = after.left_over - before.left_over
+  fallback = if has_main {
+    "to_main={left_over} refused=0"
+  } else {
+    "to_main=0 refused={left_over}"
+  }
+
+  summary = "reads={reads} moved={moved} to_copies={moved - left_over} {fallback}"
+
+  [summary] + all_workers(config).map(name => {
+    "{name} before={share(before, name, has_main)} after={share(after, name, has_main)}"
+  })
+}
+
+fn share(spread: Spread, name: WorkerName, has_main: Bool) -> Int {
+  if name == main_worker and has_main { spread.left_over } else { spread.on_copy(name) }
 }

@@ -387,3 +387,64 @@ test "a write is remembered even if its app hangs up first" {
     expect_fallback("ann orders", needs: 101, at: 101)
   })
 }
+
+// ## Previews
+
+fn preview(plan: Str) -> List<Text> { ask("admin", "PREVIEW {plan}").lines().map(line => "{line}") }
+
+// West is fresh enough for both of ann's reads and both of bo's, and east only for bo's.
+fn read_from_both_copies() {
+  join("west", 101)
+  expect_write("ann orders", needs: 0, at: 101)
+  for _ in 0..2 { expect_read("ann orders", "west", needs: 101, at: 101) }
+  expect_read("bo orders", "east", needs: 0, at: 80)
+  expect_read("bo users", "west", needs: 0, at: 101)
+}
+
+test "a preview shows where a copy's reads would go, and pauses nothing" {
+  with_cluster(() => {
+    read_from_both_copies()
+    before = status()
+    expect preview("west") == [
+      "OK 4",
+      "reads=4 moved=3 to_copies=1 to_main=2 refused=0",
+      "main before=0 after=2",
+      "east before=1 after=2",
+      "west before=3 after=0",
+    ]
+    expect preview("east")[1] == "reads=4 moved=1 to_copies=1 to_main=0 refused=0"
+    expect preview("east,west,east")[1] == "reads=4 moved=4 to_copies=0 to_main=4 refused=0"
+    expect preview("east,main") == ["ERR no_such_copy"]
+    expect status() == before
+
+    wait(1m)
+    expect preview("west")[1] == "reads=0 moved=0 to_copies=0 to_main=0 refused=0"
+  })
+}
+
+test "a preview allows for a pause that has just begun, and for a missing main worker" {
+  with_cluster(() => {
+    read_from_both_copies()
+    expect ask("admin", "PAUSE east") == "OK paused"
+    expect preview("east")[1] == "reads=4 moved=0 to_copies=0 to_main=0 refused=0"
+    expect preview("west")[1] == "reads=4 moved=4 to_copies=0 to_main=4 refused=0"
+
+    scenarios.close("main")
+    wait(10ms)
+    expect preview("west")[1..3]
+      == ["reads=4 moved=4 to_copies=0 to_main=0 refused=4", "main before=0 after=0"]
+  })
+}
+
+test "a preview counts a read once, however long it waited and however often it was sent" {
+  with_cluster(() => {
+    expect_write("ann orders", needs: 0, at: 101)
+    expect_fallback("ann orders", needs: 101, at: 101)
+    tell("app", "READ bo orders q")
+    _ = expect_job("east", "READ 0 q")
+    scenarios.close("east")
+    serve("main", "READ 0 q", 101)
+    expect preview("west")[1..3]
+      == ["reads=2 moved=0 to_copies=0 to_main=0 refused=0", "main before=2 after=2"]
+  })
+}

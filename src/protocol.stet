@@ -9,7 +9,7 @@ pub type Greeting = app(token: Text) | admin(token: Text) | worker(token: Text, 
 
 pub type WorkerMessage = at(Position) | answer(id: RequestId, position: Position, body: Payload)
 
-pub type AdminCommand = pause(WorkerName) | resume(WorkerName) | status
+pub type AdminCommand = pause(WorkerName) | resume(WorkerName) | status | preview(List<WorkerName>)
 
 pub fn parse_greeting(line: [u8]) -> Greeting? {
   match (try line.utf8()).words().list() {
@@ -25,8 +25,15 @@ pub fn parse_admin_command(line: [u8]) -> AdminCommand? {
     ["PAUSE", name] => :pause(try WorkerName.of(name))
     ["RESUME", name] => :resume(try WorkerName.of(name))
     ["STATUS"] => :status
+    ["PREVIEW", list] => :preview(try parse_worker_names(list))
     else => none
   }
+}
+
+fn parse_worker_names(list: Str) -> List<WorkerName>? {
+  var workers = List<WorkerName>()
+  for name in list.split(',') { workers.push(try WorkerName.of(name)) }
+  workers
 }
 
 pub fn parse_worker_message(line: [u8]) -> WorkerMessage? {

@@ -63,10 +63,11 @@ fn dispatch_read(id: RequestId, request: Request, stop_waiting_at: MonotonicTime
     // No other task runs between the end of this wait and the change, so the turn can't be lost.
     wait_for_turn(id, request, timing)
     saved = database.state()
-    patience = stop_waiting_at - Clock.monotonic()
+    now = Clock.monotonic()
+    patience = stop_waiting_at - now
     route = shared_state.change(
       Board,
-      (board, tx) => board.dispatch_read(edit tx, saved, id, may_wait: patience > 0s),
+      (board, tx) => board.dispatch_read(edit tx, saved, id, may_wait: patience > 0s, now: now),
     )
 
     match route {

@@ -2,6 +2,7 @@
 // of it outlives a restart.
 import shared_state { KeyQueue, SharedState, Table, Tx, Visitor }
 import tasks
+import ./forecast { History }
 import ./marks { Need, Source }
 import ./names { Caller, main_worker, Position, RequestId, TableName, WorkerName }
 import ./routing { Candidate, Route }
@@ -61,12 +62,14 @@ pub type Switchboard {
   workers: Table<WorkerName, Worker> = Table(),
   entries: Table<RequestId, Entry> = Table(),
   turns: Table<Caller, Turns> = Table(),
+  pub readonly history: History = History(),
 }
 
 fn Switchboard.visit_tables(edit self, edit visitor: Visitor) {
   @workers.visit_with_rows(edit visitor, Worker.visit_tables)
   @entries.visit(edit visitor)
   @turns.visit(edit visitor)
+  @history.visit_tables(edit visitor)
 }
 
 // Ids count up from the time of day. So if a worker sends an old answer after the relay has
@@ -159,8 +162,10 @@ pub fn Switchboard.dispatch_read(
   saved: State,
   id: RequestId,
   may_wait: Bool,
+  now: MonotonicTime,
 ) -> Route {
   route = @route(saved, id, may_wait)
+  if route is not :wait and @entries.at(id).tried.is_empty() { @count_read(saved, id, now) }
   name = match route {
     :to_copy(name) => name
     :to_main => main_worker
@@ -170,6 +175,12 @@ pub fn Switchboard.dispatch_read(
   @take_turn(id)
   @assign(edit tx, id, name)
   route
+}
+
+fn Switchboard.count_read(edit self, saved: State, id: RequestId, now: MonotonicTime) {
+  need = @entries.at(id).request.need(saved)
+  fresh = @copies(saved).filter(candidate => candidate.is_fresh_enough(need))
+  @history.count_read(fresh.map(candidate => candidate.name), now)
 }
 
 // Gives a write to the main worker, or returns false if that isn't connected. The write has to have

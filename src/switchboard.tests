@@ -11,7 +11,7 @@ fn Switchboard.open_read(edit self, caller: Caller) -> RequestId {
 test "an answer counts only from the worker that owes it, and only once" {
   var tx = Tx.for_test(), board = board_with(edit tx, ["main", "east"])
   id = board.open_read("ann")
-  expect board.dispatch_read(edit tx, State(), id, true) == :to_copy("east")
+  expect board.dispatch_read(edit tx, State(), id, true, Clock.monotonic()) == :to_copy("east")
   expect not board.answer(edit tx, "east", id, 12, none)
 
   expect board.take_job(edit tx, State(), "east")?.id == id
@@ -25,20 +25,23 @@ test "an answer counts only from the worker that owes it, and only once" {
 test "a read that was queued for a copy goes elsewhere once the copy is paused" {
   var tx = Tx.for_test(), board = board_with(edit tx, ["main", "east"]), saved = State()
   id = board.open_read("ann")
-  expect board.dispatch_read(edit tx, saved, id, true) == :to_copy("east")
+  expect board.dispatch_read(edit tx, saved, id, true, Clock.monotonic()) == :to_copy("east")
 
   saved.pause("east", Moment.epoch())
   expect board.take_job(edit tx, saved, "east") is none
   expect board.outcome(id) is some(:lost) and board.load("east") == 0
   board.retry(edit tx, id)
-  expect board.dispatch_read(edit tx, saved, id, true) == :to_main
+  expect board.dispatch_read(edit tx, saved, id, true, Clock.monotonic()) == :to_main
 }
 
 test "a read that's closed at any stage leaves nothing behind" {
   var tx = Tx.for_test(), board = board_with(edit tx, ["east"])
   stage = each(0..3)
   id = board.open_read("ann")
-  if stage >= 1 { _ = board.dispatch_read(edit tx, State(), id, true) }
+  if stage >= 1 {
+    _ = board.dispatch_read(edit tx, State(), id, true, Clock.monotonic())
+  }
+
   if stage >= 2 { _ = board.take_job(edit tx, State(), "east") }
 
   for _ in 0..2 { board.close(edit tx, id) }
