@@ -1,5 +1,8 @@
 // These tests run the real main on a simulated network, disk and clock.
-import server/scenarios { power_loss, start, stored_rows, wait, write_bytes }
+import tasks
+import server/scenarios {
+  checkpoint, kill, power_loss, send_sigterm, set_disk_fault, start, stored_rows, wait, write_bytes,
+}
 
 with scenarios
 
@@ -446,5 +449,138 @@ test "a preview counts a read once, however long it waited and however often it 
     serve("main", "READ 0 q", 101)
     expect preview("west")[1..3]
       == ["reads=2 moved=0 to_copies=0 to_main=0 refused=0", "main before=2 after=2"]
+  })
+}
+
+// ## Failures
+
+fn hang_up_everyone() {
+  for connection in ["admin", "app", "other", "main", "east"] { scenarios.close(connection) }
+
+  wait(10ms)
+}
+
+test "marks, doubts and pauses all survive a power failure" {
+  with_cluster(() => {
+    expect_write("ann orders", needs: 0, at: 101)
+    expect_read("bo orders", "east", needs: 0, at: 80)
+    expect ask("admin", "PAUSE west") == "OK paused"
+    tell("app", "WRITE cy orders w")
+    _ = expect_job("main", "WRITE 0 w")
+
+    power_loss()
+    start([])
+    hang_up_everyone()
+    connect_cluster()
+    join("west", 200)
+
+    expect_fallback("ann orders", needs: 101, at: 102)
+    expect_read("ann users", "east", needs: 0, at: 80)
+    expect_read("bo orders", "east", needs: 80, at: 80)
+    expect_read("cy orders", "main", needs: 0, at: 102)
+  })
+}
+
+test "an answer to a job from before a restart isn't given to another caller" {
+  with_cluster(() => {
+    tell("app", "READ ann orders q")
+    old_id = expect_job("east", "READ 0 q")
+    kill()
+    start([])
+    hang_up_everyone()
+    connect_cluster()
+
+    tell("app", "READ bo orders q")
+    _ = expect_job("east", "READ 0 q")
+    expect ask("east", "ANSWER {old_id} 80 for ann") == "ERR bad"
+    serve("main", "READ 0 q", 100)
+    expect receive("app") == "OK main 100 rows"
+  })
+}
+
+test "on a full disk, nothing is written or shown that can't be remembered" {
+  with_cluster(() => {
+    expect_read("ann orders", "east", needs: 0, at: 80)
+    set_disk_fault(:full)
+    expect ask("app", "WRITE ann users w") == "ERR storage"
+    expect receive("main") == ""
+
+    expect_read("ann orders", "east", needs: 80, at: 80)
+    tell("app", "READ ann orders q")
+    serve("east", "READ 80 q", 81)
+    expect receive("app") == "ERR storage"
+
+    set_disk_fault(:ok)
+    expect_write("ann users", needs: 0, at: 101)
+  })
+}
+
+test "a write is confirmed even if its position can't be saved, and stays in doubt" {
+  with_cluster(() => {
+    tell("app", "WRITE ann orders w")
+    id = expect_job("main", "WRITE 0 w")
+    set_disk_fault(:full)
+    tell("main", "ANSWER {id} 101 done")
+    expect receive("app") == "OK main 101 done"
+
+    set_disk_fault(:ok)
+    expect_read("ann orders", "main", needs: 0, at: 101)
+  })
+}
+
+// Answers a worker's next job if one comes, and returns whether it did.
+fn serve_any(worker: Str, position: Int) -> Bool {
+  job = write_bytes(worker, "", 2s).bytes().utf8_lossy()
+  id = job.words().get(1) else return false
+  _ = write_bytes(worker, "ANSWER {id} {position} rows\n", 1ms)
+  true
+}
+
+// This runs many times, with a crash, a power loss or a bad disk at each step in turn.
+test "whatever fails, what was written, seen or paused isn't forgotten" {
+  with_cluster(() => {
+    (was_written, read_reply, pause_reply) = simulate(() => {
+      (_, was_served) =
+        tasks.all(() => ask("app", "WRITE ann orders w"), () => serve_any("main", 101))
+      (reply, _) = tasks.all(() => ask("other", "READ bo orders q"), () => serve_any("east", 90))
+      (was_served, reply, ask("admin", "PAUSE west"))
+    })
+
+    hang_up_everyone()
+    connect_cluster()
+    if pause_reply == "OK paused" { expect status()[3] == "west paused" }
+
+    // East is back at 80, so these have to reach the main worker.
+    for (caller, is_ahead) in [("ann", was_written), ("bo", read_reply == "OK east 90 rows")] {
+      if not is_ahead { continue }
+      tell("app", "READ {caller} orders q")
+      expect serve_any("main", 101)
+      expect receive("app") == "OK main 101 rows"
+    }
+  })
+}
+
+test "a shutdown lets a write finish, and refuses new requests" {
+  with_cluster(() => {
+    since = checkpoint()
+    tell("app", "WRITE ann orders w")
+    id = expect_job("main", "WRITE 0 w")
+    _ = tasks.all(send_sigterm, () => {
+      wait(500ms)
+      expect ask("other", "READ bo orders q") == "ERR try_later"
+      tell("main", "ANSWER {id} 101 done")
+      expect receive("app") == "OK main 101 done"
+    })
+
+    expect since.exit_codes() == [0]
+  })
+}
+
+test "a shutdown tells a caller that their unanswered write may have happened" {
+  with_cluster(() => {
+    tell("app", "WRITE ann orders w")
+    _ = expect_job("main", "WRITE 0 w")
+    send_sigterm()
+    expect receive("app") == "ERR unknown"
   })
 }

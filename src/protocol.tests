@@ -1,0 +1,46 @@
+test "a request names its caller and tables, and the rest of the line is its query" {
+  expect parse_request("WRITE ann Orders,users,orders  a, b") == Request {
+    kind: :write,
+    caller: "ann",
+    tables: ["orders", "users"],
+    query: Frozen.of(copy " a, b".bytes),
+  }
+}
+
+test "a request with a missing or malformed part isn't valid" {
+  line = each(
+    "",
+    "READ",
+    "READ ann",
+    "READ ann t",
+    "READ ann t ",
+    "READ  t q",
+    "READ ann  q",
+    "READ ann t, q",
+    "read ann t q",
+    "READ é t q",
+  )
+  expect parse_request(line) is none
+}
+
+test "names and lists of tables have limits" {
+  for extra in 0..=1 {
+    name = "n".repeat(128 + extra)
+    tables = List.filled_by(256 + extra, i => "t{i}").join(",")
+    for line in ["READ {name} t q", "READ ann {name} q", "READ ann {tables} q"] {
+      expect (parse_request(line) is none) == (extra == 1)
+    }
+  }
+}
+
+expect parse_worker_message("ANSWER 7 18446744073709551615")
+  == :answer(7, u64.max_value(), Frozen.of([]))
+
+expect parse_worker_message("ANSWER 7") is none
+expect parse_admin_command("PREVIEW east,") is none
+
+test "no line makes a parser panic" (rest: List<u8>) {
+  line = concat([each("", "READ a ", "WORKER a ", "ANSWER 1 ", "AT ", "PREVIEW "), rest])
+  _ = (parse_greeting(line), parse_request(line))
+  _ = (parse_worker_message(line), parse_admin_command(line))
+}
