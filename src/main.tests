@@ -2,6 +2,7 @@
 import tasks
 import server/scenarios {
   checkpoint, kill, power_loss, send_sigterm, set_disk_fault, start, stored_rows, wait, write_bytes,
+  write_bytes_until,
 }
 
 with scenarios
@@ -582,5 +583,211 @@ test "a shutdown tells a caller that their unanswered write may have happened" {
     _ = expect_job("main", "WRITE 0 w")
     send_sigterm()
     expect receive("app") == "ERR unknown"
+  })
+}
+
+// ## The relay against a model
+
+type Person = ann | bo
+type Replica = east | west
+
+table Tables | names: Str {
+  orders     | "orders"
+  users      | "users"
+  both       | "orders,users"
+}
+
+fn Tables.overlaps(self, other: Tables) -> Bool { self == other or self is :both or other is :both }
+
+type Action =
+  | write(Person, Tables)
+  | lose_write(Person, Tables)
+  | read(Person, Tables)
+  | catch_up(Replica)
+  | pause(Replica)
+  | resume(Replica)
+  | restart
+
+type Actions = List<Action> where it.size <= 20
+
+// The spec's words, with every answer kept in a list.
+data Model {
+  log: Int = 100,
+  positions: [Int; 2] = [80, 90],
+  paused: [Bool; 2] = [false, false],
+  answers: List<(Person, Tables, Int)> = [],
+  doubts: List<(Person, Text)> = [],
+}
+
+fn Model.latest(self, person: Person, tables: Tables) -> Int {
+  @answers.filter(((who, seen, _)) => who == person and seen.overlaps(tables)).map(it => it.2).max()
+    else 0
+}
+
+fn Model.readers(self, person: Person, tables: Tables) -> List<(Text, Int)> {
+  is_in_doubt = tables.names.split(',').any(name => @doubts.has((person, "{name}")))
+  fresh = Replica.all.filter(it => {
+    not is_in_doubt and not @paused[Int(it)] and @positions[Int(it)] >= @latest(person, tables)
+  })
+
+  if fresh.is_empty() {
+    [("main", @log)]
+  } else {
+    fresh.map(it => ("{it.name}", @positions[Int(it)]))
+  }
+}
+
+fn Model.note_answer(edit self, person: Person, tables: Tables, worker: Str, position: Int) {
+  @answers.push((person, tables, position))
+  if worker != "main" { return }
+  @doubts.retain(((who, name)) => who != person or not tables.names.contains(name))
+}
+
+fn Model.connect(self) {
+  sign_in_admin()
+  sign_in_app("app")
+  join("main", @log)
+  for replica in Replica.all { join(replica.name, @positions[Int(replica)]) }
+}
+
+fn Model.check_read(edit self, person: Person, tables: Tables) {
+  readers = @readers(person, tables)
+  tell("app", "READ {person.name} {tables.names} q")
+  if readers[0].0 == "main" { wait(1s) }
+
+  jobs = readers.map(((worker, _)) => receive(worker))
+  expect jobs.count(job => job != "") == 1
+  index = jobs.find_where(job => job != "") else panic("there's one")
+  (worker, position) = readers[index]
+  id = jobs[index].words().get(1) else "none"
+  expect jobs[index] == "READ {id} {@latest(person, tables)} q"
+
+  tell(worker, "ANSWER {id} {position} rows")
+  expect receive("app") == "OK {worker} {position} rows"
+  @note_answer(person, tables, worker, position)
+}
+
+fn Model.check(edit self, action: Action) {
+  match action {
+    :read(person, tables) => @check_read(person, tables)
+    :write(person, tables) => {
+      @log += 1
+      expect_write("{person.name} {tables.names}", needs: @latest(person, tables), at: @log)
+      @note_answer(person, tables, "main", @log)
+    }
+    :lose_write(person, tables) => {
+      @log += 1
+      tell("app", "WRITE {person.name} {tables.names} w")
+      _ = expect_job("main", "WRITE {@latest(person, tables)} w")
+      scenarios.close("main")
+      expect receive("app") == "ERR unknown"
+      join("main", @log)
+      for name in tables.names.split(',') { @doubts.push((person, name)) }
+    }
+    :catch_up(replica) => @positions[Int(replica)] = @log
+    :pause(replica) => {
+      expect ask("admin", "PAUSE {replica.name}") == "OK paused"
+      @paused[Int(replica)] = true
+    }
+    :resume(replica) => {
+      expect ask("admin", "RESUME {replica.name}") == "OK serving"
+      @paused[Int(replica)] = false
+    }
+    :restart => {
+      power_loss()
+      start([])
+      for connection in ["admin", "app", "main", "east", "west"] { scenarios.close(connection) }
+      @connect()
+    }
+  }
+
+  // This also checks that no worker has been sent anything else.
+  tell("main", "AT {@log}")
+  for replica in Replica.all { tell(replica.name, "AT {@positions[Int(replica)]}") }
+}
+
+test "every read goes where a plain list of past answers says it may" (actions: Actions) {
+  with_relay(() => {
+    var model = Model {}
+    model.connect()
+    for action in actions { model.check(action) }
+    for person in Person.all {
+      for tables in Tables.all { model.check(:read(person, tables)) }
+    }
+  })
+}
+
+// ## Many requests at once
+
+// Plays a worker until `finish`. The log grows by one each millisecond, and the worker is `lag`
+// behind. It takes `delay` to answer, from the point where it was when the job came.
+fn play_worker(
+  name: Str,
+  lag: Duration,
+  delay: Duration,
+  begin: MonotonicTime,
+  finish: MonotonicTime,
+) {
+  var output = ""
+  while Clock.monotonic() < finish {
+    jobs = write_bytes_until(name, output, 50ms, reply => reply.bytes().ends_with("\n"))
+    position = 1_000 + (Clock.monotonic() - begin - lag).ms()
+    output = "AT {position}\n"
+    for job in jobs.bytes().utf8_lossy().lines() {
+      [_, id, _, query] = job.words().list() else panic("not a job")
+      output.add("ANSWER {id} {position} {query}\n")
+    }
+
+    wait(delay)
+  }
+}
+
+data Observation { at: MonotonicTime, tables: Tables, worker: Text, position: Int }
+
+// Sends one of ann's requests after another on a connection.
+fn play_app(index: Int) -> List<Observation> {
+  List.filled_by(4, step => {
+    verb = if (index + step) % 4 == 0 { "WRITE" } else { "READ" }
+    tables = Tables.all[(index + step) % 3]
+    query = "query-{index}-{step}"
+    line = "{verb} ann {tables.names} {query}\n"
+    reply = write_bytes_until("app-{index}", line, 10s, it => it.bytes().ends_with("\n"))
+
+    text = reply.bytes().utf8_lossy()
+    ["OK", worker, position, body] = text.words().list() else panic("refused: {text}")
+    expect body == query and (verb == "READ" or worker == "main")
+    Observation {
+      at: Clock.monotonic(),
+      tables,
+      worker,
+      position: position.to_int() else panic("no position"),
+    }
+  })
+}
+
+// With `only: []` there are no faults, and just the order of the relay's tasks changes.
+test "a caller with several connections never sees a table go back" {
+  set_time_limit(120s)
+  with_relay(() => {
+    for name in ["main", "east", "west"] { join(name, 0) }
+    for index in 0..4 { sign_in_app("app-{index}") }
+    begin = Clock.monotonic()
+    finish = begin + 6s
+    (seen, _, _, _) = simulate(
+      only: [],
+      () => tasks.all(
+        () => tasks.map_index(4, play_app).flat_map(it => it),
+        () => play_worker("main", 0s, 20ms, begin, finish),
+        () => play_worker("east", 400ms, 250ms, begin, finish),
+        () => play_worker("west", 100ms, 60ms, begin, finish),
+      ),
+    )
+
+    expect seen.any(it => it.worker != "main")
+    for earlier in seen {
+      for later in seen.filter(it => it.at > earlier.at and it.tables.overlaps(earlier.tables)) {
+        expect later.position >= earlier.position
+      }
+    }
   })
 }
