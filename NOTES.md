@@ -19,3 +19,32 @@
    told so, and my later reads still can't miss it.
 5. A read goes to a copy whenever one is fresh enough, and waits only briefly for one that isn't.
 6. A preview changes nothing, and accounts for every recent read.
+
+## Other rules
+- An app is trusted to name its callers, and the same name is the same caller in every app. Callers'
+  names are compared exactly, and tables' names without regard to case.
+- One caller's requests run one at a time on each table, across all connections. One that waits for
+  its turn longer than `--timeout` gets `busy`.
+- An answer that moves a mark is shown only once the mark is on disk. All saves share one journal, so
+  a slow disk slows both reads and writes. If the save fails, a read gets `storage`, but a write
+  that has been answered is still confirmed.
+- After a write whose position was never saved, that caller reads those tables only from the main
+  worker, until it has answered once.
+- A write's answer is passed on whatever its position, since the write has happened.
+- A write that times out keeps its tables from its caller until the main worker answers or leaves.
+- A read doesn't wait if no copy is serving. It gets `unavailable` if it then has no main worker, and
+  so does a write.
+- A read whose worker leaves, or answers from the past, moves on to one that it hasn't tried. A read
+  that times out isn't tried again.
+- A result that's too large fails only its own request: a read with `too_large`, and a write with
+  `unknown`.
+- A worker's latest `AT` counts even if it's lower, and an answer can only raise its position. `lag`
+  is measured from the furthest worker that's connected.
+- A worker has one connection at a time. A copy can be paused while it's offline, and every copy can
+  be paused at once. The main worker can't be.
+- A preview shares each read evenly among the copies that are serving now and were fresh enough when
+  it was first routed. It doesn't guess whether another would have caught up during the wait, and it
+  starts from nothing after a restart.
+- When memory is 70% full, a request for a new caller or table gets `full`, and the others carry on.
+- A line that's malformed or too long ends its connection, and so do ten idle minutes.
+- After SIGTERM, new requests get `try_later`, and those under way have two seconds to finish.

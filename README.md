@@ -2,3 +2,129 @@
 
 A database relay that sends each read to a copy that's fresh enough for that caller and those
 tables, while copies pause for maintenance.
+
+The main worker and its copies dial in, and report how far through the change log they are. For each
+caller and table, the relay saves a *mark*: the latest position that the caller has written or seen
+there. A read goes to the least busy copy that has reached its marks. If none has, it waits briefly,
+and then goes to the main worker. Queries and results pass through untouched.
+
+## Running it
+
+Build it with `stet build`, which writes tmp/main. Tokens are comma-separated `name:token` pairs, and
+real ones should be random. The worker named `main` is the main worker, and the rest are copies.
+
+    export APP_TOKENS=shop:app-token-0123456789
+    export ADMIN_TOKENS=dba:admin-token-0123456789
+    export WORKER_TOKENS=main:main-token-0123456789,east:east-token-0123456789
+    tmp/main --listen 127.0.0.1:7400
+
+Marks and pauses are saved in the folder that `DATA` names, or ./data. There's no TLS, so keep the
+relay on a private network.
+
+| Option | Default | How long |
+|-|-|-|
+| `--wait` | 100ms | a read waits for a copy to catch up |
+| `--timeout` | 30s | a request waits for its turn, and then for its worker's answer |
+| `--silence` | 10s | a worker may say nothing before it's dropped |
+
+Here are four connections, with `>` for a line to the relay. Ann writes an order. Her read of `users`
+still uses the copy, but her read of `orders` goes to the main worker. Job ids will differ. To type
+this by hand, add `--silence 1h --timeout 1h`.
+
+    main  > WORKER main-token-0123456789 100
+    main  < OK
+    east  > WORKER east-token-0123456789 80
+    east  < OK
+    app   > APP app-token-0123456789
+    app   < OK
+
+    app   > WRITE ann orders INSERT INTO orders VALUES (7)
+    main  < WRITE 1 0 INSERT INTO orders VALUES (7)
+    main  > ANSWER 1 101 inserted
+    app   < OK main 101 inserted
+
+    app   > READ ann users SELECT name FROM users
+    east  < READ 2 0 SELECT name FROM users
+    east  > ANSWER 2 80 Ann
+    app   < OK east 80 Ann
+
+    app   > READ ann orders SELECT id FROM orders
+    main  < READ 3 101 SELECT id FROM orders
+    main  > ANSWER 3 101 7
+    app   < OK main 101 7
+
+    admin > ADMIN admin-token-0123456789
+    admin < OK
+    admin > PREVIEW east
+    admin < OK 3
+    admin < reads=2 moved=1 to_copies=0 to_main=1 refused=0
+    admin < main before=1 after=2
+    admin < east before=1 after=0
+    admin > PAUSE east
+    admin < OK paused
+
+## The protocol
+
+It's lines over TCP. The first line signs in, and gets `OK`. A refusal is `ERR word`, and
+src/refusal.stet explains each word. A name is 1 to 128 visible ASCII characters, with no comma, and
+a position is an unsigned 64-bit number.
+
+### Apps: `APP token`
+
+    READ caller table,table query
+    WRITE caller table,table query
+
+The reply is `OK worker position result`. A request has to list every table that its query touches,
+up to 256, in a line of up to 64 KiB. A connection carries one request at a time, for any caller, so
+use a pool. After `ERR unknown`, or no reply, a write may have happened. After any other refusal it
+hasn't.
+
+### Workers: `WORKER token position`
+
+| From | Line | Meaning |
+|-|-|-|
+| worker | `AT position` | It has applied the log this far. Send it often, since it's also the heartbeat |
+| relay | `READ id mark query`, `WRITE id mark query` | A job, with the caller's latest mark in its tables |
+| worker | `ANSWER id position result` | The position that the query read from, or committed at. The line may be 1 MiB |
+
+The relay's promises rest on these:
+- All workers count positions in the same log, which never loses what was committed, and they report
+  truthfully. The main worker's answers include every write that it has finished.
+- A worker runs its jobs side by side, and answers each once, in any order, on the connection that
+  it came by. A database error is a result like any other.
+- Before the main worker dials in again, it finishes or aborts the writes from its last connection.
+
+### Administrators: `ADMIN token`
+
+| Command | Reply |
+|-|-|
+| `STATUS` | `OK n`, and a line for each worker, such as `east serving position=95 lag=5 load=0` |
+| `PREVIEW copy,copy` | `OK n`, a summary, and each worker's share of the last minute's reads before and after such a pause |
+| `PAUSE copy` | `OK draining` while the copy still owes answers, and `OK paused` once it's safe to stop. Repeat it to poll |
+| `RESUME copy` | `OK serving`, or `OK offline` |
+
+In a preview, `moved` is the reads that would leave those copies. They go `to_copies` or `to_main`,
+or are `refused` if the main worker isn't connected.
+
+## What's proved, and what's tested
+
+Proved, taking the store's word for its tables:
+- Once an answer about a table is recorded for a caller, no earlier position meets what that caller
+  needs from it. No change ever removes a mark or moves it back.
+- A write doesn't change what a read of other tables needs, or what another caller's does.
+- In a caller's line of requests, no two run on the same table at once, and one is held up only by
+  another that shares a table with it.
+- Of the copies offered, the choice is never one that's paused or behind, and is always a copy if
+  one qualifies. A copy that the saved state shows as paused is handed no job, even a queued one.
+- A write is queued for a worker at most once, after the step that saves it as in doubt, and from
+  then on its only refusal is `unknown`.
+- A preview makes no change to the relay's state. Its shares add up to the reads that it's given,
+  and leave none on a copy in the plan.
+
+Checked on every read: the answer is compared with the caller's marks before it's shown, and one from
+the past is asked for again elsewhere.
+
+The rest is only tested, on a simulated network and disk, against a plain model, and on real sockets.
+That includes parsing, sign-in, passing the right marks and copies to those rules, matching answers
+to requests, the length of waits, sharing the load, counting reads for a preview, and surviving
+crashes and a full disk. Running out of memory has only been tried by hand.
