@@ -103,6 +103,24 @@ test "nothing runs without the right token" {
   })
 }
 
+test "the relay won't start with settings that it couldn't work with" {
+  (workers, option) = each(
+    ("east:east-token-0123456789", "--wait=1s"),
+    ("{worker_tokens},é:other-token-0123456789", "--wait=1s"),
+    (worker_tokens, "--timeout=0s"),
+    (worker_tokens, "--silence=0s"),
+  )
+
+  settings = ["APP_TOKENS=\{\}", "ADMIN_TOKENS=\{\}", "WORKER_TOKENS={workers}"]
+  scenarios.run(main, autostart: false, settings: settings.map(it => it[..]), () => {
+    ended = scenarios.run_command("--listen=127.0.0.1:8090 {option}")
+    expect ended.exit_code == 2
+    expect ended.stderr.contains(
+      if option == "--wait=1s" { "WORKER_TOKENS" } else { "more than 0" }
+    )
+  })
+}
+
 test "only a copy that has a token can be paused" {
   with_relay(() => {
     sign_in_admin()
