@@ -809,3 +809,29 @@ test "a caller with several connections never sees a table go back" {
     }
   })
 }
+
+test "a read that races a write and a pause is served in one order or another" {
+  with_cluster(() => {
+    _ = simulate(
+      only: [],
+      () => tasks.all(
+        () => tell("app", "READ ann orders q"),
+        () => tell("other", "WRITE ann orders w"),
+        () => ask("admin", "PAUSE east"),
+      ),
+    )
+
+    // Only one of the two has been sent, and the pause knows whether east has it.
+    if status()[2].starts_with("east draining") {
+      expect receive("main") == ""
+      serve("east", "READ 0 q", 80)
+      serve("main", "WRITE 80 w", 101)
+      expect receive("app") == "OK east 80 rows"
+    } else {
+      for position in [101, 102] { expect serve_any("main", position) }
+      expect [receive("app"), receive("other")].sorted() == ["OK main 101 rows", "OK main 102 rows"]
+    }
+
+    expect receive("east") == ""
+  })
+}
