@@ -547,6 +547,20 @@ test "a write is confirmed even if its position can't be saved, and stays in dou
   })
 }
 
+test "a write that's still being saved when the main worker dials in again is sent to it once" {
+  with_cluster(() => {
+    set_disk_fault(:slow(1s))
+    tell("app", "WRITE ann orders w")
+    scenarios.close("main")
+    wait(10ms)
+    join("main", 100)
+
+    expect serve_any("main", 101)
+    wait(2s)
+    expect receive("app") == "OK main 101 rows" and receive("main") == ""
+  })
+}
+
 // Answers a worker's next job if one comes, and returns whether it did.
 fn serve_any(worker: Str, position: Int) -> Bool {
   job = write_bytes(worker, "", 2s).bytes().utf8_lossy()
@@ -566,6 +580,7 @@ test "whatever fails, what was written, seen or paused isn't forgotten" {
     })
 
     hang_up_everyone()
+    wait(10s)  // A write that's still waiting for a slow disk would go to the next main worker.
     connect_cluster()
     if pause_reply == "OK paused" { expect status()[3] == "west paused" }
 
