@@ -276,6 +276,18 @@ test "an answer from the past is never shown, even from the main worker" {
   })
 }
 
+test "an answer is checked against every table of its read, and remembered for each" {
+  with_cluster(() => {
+    (seen, asked) = each(("a,b,c,d", "d"), ("a,b,c,d", "c,x"), ("d", "a,b,c,d"), ("c", "a,b,c,d"))
+    expect_read("ann {seen}", "east", needs: 0, at: 90)
+
+    tell("app", "READ ann {asked} q")
+    serve("east", "READ 90 q", 89)
+    serve("main", "READ 90 q", 100)
+    expect receive("app") == "OK main 100 rows"
+  })
+}
+
 // ## Writes
 
 fn expect_write(caller_and_tables: Str, needs: Int, at: Int) {
@@ -360,6 +372,20 @@ test "a write whose answer is lost isn't sent again, and no copy is trusted to h
     expect_read("ann orders", "main", needs: 0, at: 101)
     tell("east", "AT 101")
     expect_read("ann orders", "east", needs: 101, at: 101)
+  })
+}
+
+test "a write covers every table that it lists, whether or not its answer arrives" {
+  with_cluster(() => {
+    name = each("a", "c", "d")
+    expect_write("ann a,b,c,d", needs: 0, at: 101)
+    expect_fallback("ann x,{name}", needs: 101, at: 101)
+
+    tell("app", "WRITE bo a,b,c,d w")
+    _ = expect_job("main", "WRITE 0 w")
+    scenarios.close("main")
+    expect receive("app") == "ERR unknown"
+    expect ask("app", "READ bo x,{name} q") == "ERR unavailable"
   })
 }
 

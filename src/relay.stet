@@ -6,9 +6,9 @@ import server/rules
 import server/saved_state
 import ./config { Timing }
 import ./marks { Marks }
-import ./names { RequestId }
+import ./names { main_worker, RequestId }
 import ./refusal { Refusal }
-import ./state { database }
+import ./state { database, State }
 import ./switchboard { Answer, attempt_ended, Board, Outcome, Request, routes_changed, turn_ended }
 
 // However a request ends, even in a panic, this is dropped and the request gives up its turn.
@@ -87,6 +87,13 @@ fn has_to_wait(id: RequestId) -> Bool {
 
 // The request holds its tables, so its marks can't move between this check and its reply.
 fn is_fresh_enough(request: Request, answer: Answer) -> Bool {
+  // An answer passes just if it would do for every table that the request lists.
+  claim last saved_state.Database<State>.state returned saved
+    and result == every name in request.tables {
+      mark = saved.marks.mark(request.caller, name)
+      answer.position >= mark.position and (answer.worker == main_worker or not mark.is_in_doubt)
+    }
+
   request.need(database.state()).is_met_by(answer.source())
 }
 
@@ -99,6 +106,9 @@ pub fn run_write(request: Request, timing: Timing) -> Answer {
 
   // From then on, its caller is never told that it didn't happen.
   claim if fails and dispatch_write(_) returned true { fails Refusal.unknown }
+
+  // The answer that confirms it is the one that the relay tries to remember.
+  claim if succeeds { remember(request, result) called }
 
   ticket = open(request)
   wait_for_turn(ticket.id, request, timing)
@@ -115,6 +125,14 @@ pub fn run_write(request: Request, timing: Timing) -> Answer {
 }
 
 fn save_doubt(request: Request) {
+  // Every table that the write lists is saved as in doubt.
+  claim if succeeds { save_marks returned _ }
+  claim if succeeds {
+    any Marks.begin_write(marks) returned _ {
+      every name in request.tables { marks.mark(request.caller, name).is_in_doubt }
+    }
+  }
+
   save_marks(marks => marks.begin_write(request.caller, request.tables))
 }
 
@@ -137,8 +155,23 @@ fn wait_for_outcome(id: RequestId, timing: Timing) -> Outcome? {
   shared_state.read(Board, board => board.outcome(id))
 }
 
+spec fn has_seen(marks: Marks, request: Request, answer: Answer) -> Bool {
+  every name in request.tables { marks.mark(request.caller, name).position >= answer.position }
+}
+
+spec fn was_on_disk(request: Request, answer: Answer) -> Bool {
+  any saved_state.Database<State>.state returned saved { has_seen(saved.marks, request, answer) }
+}
+
+spec fn was_saved(request: Request, answer: Answer) -> Bool {
+  save_marks returned _ and any Marks.record(marks) returned _ { has_seen(marks, request, answer) }
+}
+
 // Returns once the caller's marks are on disk. Most of a quiet table's answers don't move them.
 fn remember(request: Request, answer: Answer) {
+  // Every table's mark had reached the answer already, or else it's moved there and saved.
+  claim if succeeds { was_on_disk(request, answer) or was_saved(request, answer) }
+
   source = answer.source()
   if not database.state().marks.would_change(request.caller, request.tables, source) { return }
   save_marks(marks => marks.record(request.caller, request.tables, source))
