@@ -350,6 +350,63 @@ test "a write doesn't overtake its caller's slow read of the same table" {
   })
 }
 
+// Starts one of ann's requests, and returns the worker that has it, and the job's id.
+fn begin_request(connection: Str, verb: Str, tables: Str) -> (Text, Text) {
+  tell(connection, "{verb} ann {tables} q")
+  worker = if verb == "WRITE" { "main" } else { "east" }
+  (worker, expect_job(worker, "{verb} 0 q"))
+}
+
+test "a request waits for its caller's earlier one, wherever they list the table that they share" {
+  with_cluster(() => {
+    (first_verb, second_verb) = each(("WRITE", "READ"), ("READ", "WRITE"), ("READ", "READ"))
+    (first_tables, second_tables) =
+      each(("orders", "users,orders"), ("users,orders", "orders"), ("a,b,orders", "c,d,orders"))
+    (worker, id) = begin_request("app", first_verb, first_tables)
+    tell("other", "{second_verb} ann {second_tables} q")
+    wait(2s)
+    expect receive("main") == "" and receive("east") == ""
+
+    serve_line = "ANSWER {id} 80 rows"
+    next_worker = if second_verb == "WRITE" { "main" } else { "east" }
+    if worker == next_worker {
+      serve_after(worker, serve_line, "{second_verb} 80 q", 101)
+    } else {
+      tell(worker, serve_line)
+      serve(next_worker, "{second_verb} 80 q", 101)
+    }
+
+    expect receive("app") == "OK {worker} 80 rows"
+    expect receive("other") == "OK {next_worker} 101 rows"
+  })
+}
+
+test "a read keeps its tables until what it saw is on disk" {
+  with_cluster(() => {
+    (_, id) = begin_request("app", "READ", "orders")
+    tell("other", "READ ann orders q")
+    set_disk_fault(:slow(1s))
+    tell("east", "ANSWER {id} 90 rows")
+    expect receive("app") == "" and receive("east") == ""
+
+    wait(1s)
+    expect receive("app") == "OK east 90 rows"
+    serve("east", "READ 90 q", 90)
+    expect receive("other") == "OK east 90 rows"
+  })
+}
+
+test "a write doesn't hold up reads of other tables on the main worker either" {
+  with_cluster(() => {
+    expect ask("admin", "PAUSE east") == "OK paused"
+    (_, id) = begin_request("other", "WRITE", "orders,stock")
+    expect_read("ann users,prices", "main", needs: 0, at: 100)
+
+    tell("main", "ANSWER {id} 101 done")
+    expect receive("other") == "OK main 101 done"
+  })
+}
+
 test "without the main worker, writes are refused and copies still serve reads" {
   with_cluster(() => {
     scenarios.close("main")

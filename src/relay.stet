@@ -34,6 +34,7 @@ pub fn run_read(request: Request, timing: Timing) -> Answer {
   // Nothing is shown to a caller until it has been checked against their marks, and remembered.
   claim if succeeds { last is_fresh_enough(request, result) returned true }
   claim if succeeds { remember(request, result) returned _ }
+  claim before remember(_, _) { close never called }
 
   ticket = open(request)
   stop_waiting_at = Clock.monotonic() + timing.wait
@@ -103,6 +104,10 @@ pub fn run_write(request: Request, timing: Timing) -> Answer {
   // A write is handed over at most once, and only after the disk says that it may have happened.
   claim dispatch_write.calls.size <= 1
   claim before dispatch_write(_) { save_doubt(request) returned _ }
+
+  // It takes its turn first, so that no read beside it can settle the doubt too soon.
+  claim before save_doubt(_) { switchboard.Switchboard.take_turn returned _ }
+  claim before remember(_, _) { close never called }
 
   // From then on, its caller is never told that it didn't happen.
   claim if fails and dispatch_write(_) returned true { fails Refusal.unknown }

@@ -133,6 +133,10 @@ pub fn Switchboard.copies(self, saved: State) -> List<Candidate> {
 // ## A request, as its caller's task sees it
 
 pub fn Switchboard.open(edit self, take request: Request) -> RequestId {
+  // It lines up with its caller's other requests, for every table that it lists and no other.
+  claim @turns.get(request.caller) is some(line) and line.ends_with(result, request.tables)
+  claim @entries.get(result) is some(entry) and identical(entry.request, request)
+
   id = @next_id
   @next_id += 1
   @turns.get_or_insert(request.caller, Turns()).join(id, request.tables)
@@ -141,6 +145,12 @@ pub fn Switchboard.open(edit self, take request: Request) -> RequestId {
 }
 
 pub fn Request.need(self, saved: State) -> Need { saved.marks.need(@caller, @tables) }
+
+spec fn Switchboard.holds_its_tables(self, id: RequestId) -> Bool {
+  @entries.get(id) is some(entry)
+    and @turns.get(entry.request.caller) is some(line)
+    and line.is_running(id)
+}
 
 pub fn Switchboard.is_turn_of(self, id: RequestId) -> Bool {
   @turns.at(@entries.at(id).request.caller).may_start(id)
@@ -164,6 +174,8 @@ pub fn Switchboard.dispatch_read(
   may_wait: Bool,
   now: MonotonicTime,
 ) -> Route {
+  claim if result is :to_copy(_) | :to_main { @holds_its_tables(id) }
+
   route = @route(saved, id, may_wait)
   if route is not :wait and @entries.at(id).tried.is_empty() { @count_read(saved, id, now) }
   name = match route {
@@ -192,6 +204,8 @@ pub fn Switchboard.dispatch_write(edit self, edit tx: Tx, id: RequestId) -> Bool
 }
 
 pub fn Switchboard.take_turn(edit self, id: RequestId) {
+  claim @holds_its_tables(id)
+
   @turns.at_to_edit(@entries.at(id).request.caller).start(id)
 }
 

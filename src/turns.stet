@@ -23,7 +23,27 @@ pub fn Turns.new() -> Turns { Turns {} }
 
 pub fn Turns.is_empty(self) -> Bool { @places.is_empty() }
 
+// The last in line is this request, and it's there for just these tables.
+pub spec fn Turns.ends_with(self, id: RequestId, tables: [TableName]) -> Bool {
+  @places.last() is some(place)
+    and place.id == id
+    and every name: TableName { place.tables.has(name) == tables.has(name) }
+}
+
+pub spec fn Turns.is_running(self, id: RequestId) -> Bool {
+  any place in @places { place.id == id and place.is_running }
+}
+
+spec fn Turns.others_still_run(self, before: Turns, id: RequestId) -> Bool {
+  every other: RequestId {
+    other == id or @is_running(other) == before.is_running(other)
+  }
+}
+
 pub fn Turns.join(edit self, id: RequestId, tables: [TableName]) {
+  claim @ends_with(id, tables)
+  claim identical(@places[..@places.size - 1], old @places[..])
+
   @places.push(Place { id, tables: Frozen.of(Set.of(tables)) })
 }
 
@@ -57,6 +77,8 @@ fn Turns.is_held_up(self, index: Size) -> Bool {
 pub fn Turns.may_start(self, id: RequestId) -> Bool { not @is_held_up(@index_of(id)) }
 
 pub fn Turns.start(edit self, id: RequestId) {
+  claim @is_running(id) and @others_still_run(old self, id)
+
   index = @index_of(id)
   if @is_held_up(index) { panic("a request starts only in its turn") }
   @places[index].is_running = true
@@ -64,8 +86,14 @@ pub fn Turns.start(edit self, id: RequestId) {
 
 // The request keeps its place, so that it can be tried again.
 pub fn Turns.stop(edit self, id: RequestId) {
+  claim @others_still_run(old self, id)
+
   index = @index_of(id)
   @places[index].is_running = false
 }
 
-pub fn Turns.leave(edit self, id: RequestId) { _ = @places.remove(@index_of(id)) }
+pub fn Turns.leave(edit self, id: RequestId) {
+  claim @others_still_run(old self, id)
+
+  _ = @places.remove(@index_of(id))
+}
