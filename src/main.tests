@@ -11,16 +11,17 @@ const worker_tokens =
   "main:main-token-0123456789,east:east-token-0123456789,west:west-token-0123456789"
 
 // The wait is longer than the default, since each step of a scene takes up to 100 ms.
-fn with_relay(scene: fn()) {
+const usual_options = "--wait=1s"
+
+fn with_relay(options: Str = usual_options, scene: fn()) {
   scenarios.run(
     main,
     settings: [
       "--listen=127.0.0.1:8090",
-      "--wait=1s",
       "APP_TOKENS=shop:app-token-0123456789",
       "ADMIN_TOKENS=dba:admin-token-0123456789",
       "WORKER_TOKENS={worker_tokens}",
-    ],
+    ] + options.words().list(),
     scene,
   )
 }
@@ -52,8 +53,8 @@ fn receive(connection: Str) -> Text {
 fn sign_in_app(connection: Str) { expect ask(connection, "APP app-token-0123456789") == "OK" }
 
 // Runs a scene with an administrator, two app connections, the main worker at 100 and east at 80.
-fn with_cluster(scene: fn()) {
-  with_relay(() => {
+fn with_cluster(options: Str = usual_options, scene: fn()) {
+  with_relay(options, () => {
     connect_cluster()
     scene()
   })
@@ -490,6 +491,62 @@ test "a write is remembered even if its app hangs up first" {
     scenarios.close("other")
     serve("main", "WRITE 0 w", 101)
     expect_fallback("ann orders", needs: 101, at: 101)
+  })
+}
+
+// ## Jobs that are queued for a worker
+
+// Sends a worker more than its connection holds, so that later jobs stay in the relay's queue until
+// the scene reads from it.
+fn clog(worker: Str) {
+  verb = if worker == "main" { "WRITE" } else { "READ" }
+  for index in 0..3 {
+    sign_in_app("clog-{index}")
+    tell("clog-{index}", "{verb} clog-{index} logs {"x".repeat(60_000)}")
+  }
+}
+
+test "a queued read moves on as soon as its copy leaves or is paused" {
+  with_cluster(() => {
+    clog("east")
+    tell("app", "READ ann orders queued")
+    expect status()[2] == "east serving position=80 lag=20 load=4"
+
+    is_paused = each(false, true)
+    if is_paused {
+      expect ask("admin", "PAUSE east") == "OK draining"
+    } else {
+      scenarios.close("east")
+    }
+
+    job = receive("main").lines().first_where(line => line.ends_with(" queued")) else "none"
+    tell("main", "ANSWER {job.words().get(1) else "none"} 100 rows")
+    expect receive("app") == "OK main 100 rows"
+    if is_paused { expect not receive("east").contains("queued") }
+  })
+}
+
+test "a queued write ends as soon as the main worker leaves, and isn't sent when it's back" {
+  with_cluster(() => {
+    clog("main")
+    tell("app", "WRITE ann orders queued")
+    scenarios.close("main")
+    expect receive("app") == "ERR unknown"
+
+    join("main", 100)
+    expect_read("ann orders", "main", needs: 0, at: 100)
+  })
+}
+
+test "a write that times out in the queue is never sent, and frees its tables" {
+  with_cluster("--timeout=2s", () => {
+    clog("main")
+    tell("app", "WRITE ann orders queued")
+    wait(2s)
+    expect receive("app") == "ERR unknown"
+    jobs = receive("main")
+    expect jobs.starts_with("WRITE ") and not jobs.contains("queued")
+    expect_read("ann orders", "main", needs: 0, at: 100)
   })
 }
 

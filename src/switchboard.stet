@@ -88,11 +88,22 @@ pub fn Switchboard.join(edit self, edit tx: Tx, name: WorkerName, position: Posi
   true
 }
 
+spec fn Switchboard.awaits_worker(self, id: RequestId) -> Bool {
+  @entries.get(id) is some(entry) and entry.stage is :assigned(_) | :abandoned
+}
+
 pub fn Switchboard.leave(edit self, edit tx: Tx, name: WorkerName) {
+  // No request is left waiting for it, whether its job was queued or had been sent.
+  claim @position(name) is none
+  claim if (old self).workers.get(name) is some(worker) {
+    (every id in worker.unsent.keys() { not @awaits_worker(id) })
+      and every id in worker.unanswered.keys() { not @awaits_worker(id) }
+  }
+
   worker = @workers.get(name) else return
   ids = worker.unanswered.keys() + worker.unsent.keys()
   @workers.remove(name)
-  for id in ids { @end_attempt(edit tx, id, :lost) }
+  @lose_attempts(edit tx, ids)
   tx.wake_all(routes_changed)
 }
 
@@ -198,6 +209,10 @@ fn Switchboard.count_read(edit self, saved: State, id: RequestId, now: Monotonic
 // Gives a write to the main worker, or returns false if that isn't connected. The write has to have
 // taken its turn.
 pub fn Switchboard.dispatch_write(edit self, edit tx: Tx, id: RequestId) -> Bool {
+  claim before Switchboard.assign(_, _, _, name) { name == main_worker }
+  claim result == (old self).has_main()
+  claim if result { @workers.at(main_worker).unsent.has(id) }
+
   if not @has_main() { return false }
   @assign(edit tx, id, main_worker)
   true
@@ -236,6 +251,16 @@ pub fn Switchboard.retry(edit self, edit tx: Tx, id: RequestId) {
 
 // Ends a request at any stage. It's safe to repeat.
 pub fn Switchboard.close(edit self, edit tx: Tx, id: RequestId) {
+  // A write that has been sent keeps its tables. Any other request is gone, and so is its job if
+  // that was still queued, so it can't be sent after its caller has stopped waiting.
+  claim if (old self).entries.get(id) is some(entry) and entry.stage is :assigned(name) {
+    if entry.request.kind is :write and (old self).workers.at(name).unanswered.has(id) {
+      @awaits_worker(id) and identical(@turns, old @turns)
+    } else {
+      not @entries.has(id) and not @workers.at(name).unsent.has(id)
+    }
+  }
+
   entry = @entries.get(id) else return
   match entry.stage {
     :waiting | :ended(_) => {}
@@ -274,6 +299,11 @@ pub fn Switchboard.take_job(edit self, edit tx: Tx, saved: State, name: WorkerNa
   // A paused copy gets nothing, not even what was queued for it before the pause.
   claim if saved.is_paused(name) { result is none }
 
+  // A job leaves the queue as it's sent, and its worker then owes the answer.
+  claim if result is some(job) {
+    not @workers.at(name).unsent.has(job.id) and @workers.at(name).unanswered.has(job.id)
+  }
+
   if saved.is_paused(name) {
     @recall(edit tx, name)
     return none
@@ -288,8 +318,19 @@ pub fn Switchboard.take_job(edit self, edit tx: Tx, saved: State, name: WorkerNa
 
 // Takes back the requests that a worker hasn't been sent yet.
 pub fn Switchboard.recall(edit self, edit tx: Tx, name: WorkerName) {
+  claim if (old self).workers.get(name) is some(worker) {
+    not @has_work_for(name) and every id in worker.unsent.keys() { not @awaits_worker(id) }
+  }
+
   edit worker = @workers.get_to_edit(name) else return
   ids = replace(edit worker.unsent, KeyQueue()).keys()
+  @lose_attempts(edit tx, ids)
+}
+
+fn Switchboard.lose_attempts(edit self, edit tx: Tx, ids: [RequestId]) {
+  claim every id in ids { not @awaits_worker(id) }
+  claim identical(@workers, old @workers)
+
   for id in ids { @end_attempt(edit tx, id, :lost) }
 }
 
@@ -314,6 +355,13 @@ pub fn Switchboard.answer(
 }
 
 fn Switchboard.end_attempt(edit self, edit tx: Tx, id: RequestId, take outcome: Outcome) {
+  claim not @awaits_worker(id)
+  claim every other: RequestId {
+    other == id or identical(@entries.get(other), (old self).entries.get(other))
+  }
+
+  claim identical(@workers, old @workers)
+
   edit entry = @entries.get_to_edit(id) else return  // It's a read that has been closed.
   if entry.stage is :abandoned { return @remove(edit tx, id) }
   entry.stage = :ended(outcome)

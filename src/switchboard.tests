@@ -48,3 +48,145 @@ test "a read that's closed at any stage leaves nothing behind" {
   expect board.answer(edit tx, "east", id, 10, none) == (stage == 2)
   expect board.entries.is_empty() and board.turns.is_empty() and board.load("east") == 0
 }
+
+// ## The switchboard against a model
+
+table Tables | names: Str {
+  orders     | "orders"
+  users      | "users"
+  both       | "users,orders"
+}
+
+type Database = main | east
+
+// A number picks among the requests that are open, or the answers that a worker owes.
+type Step =
+  | open(Kind, Tables)
+  | give_up(u8)
+  | send(Database)
+  | answer(Database, u8)
+  | join_or_leave(Database)
+  | pause_or_resume
+
+data Sent { id: RequestId, kind: Kind, tables: Tables, to: Database }
+
+// Plays one caller's requests and two workers, and keeps plain lists of what each has been told.
+data Trial {
+  board: Switchboard,
+  saved: State = State(),
+  open: List<(RequestId, Kind, Tables)> = [],
+  handed_over: List<RequestId> = [],  // the open requests that are waiting for a worker
+  sent: List<Sent> = [],
+  owed: List<Sent> = [],
+}
+
+fn Database.worker(self) -> WorkerName {
+  if self is :main { "main" } else { "east" }
+}
+
+fn Trial.close(edit self, edit tx: Tx, id: RequestId) {
+  @board.close(edit tx, id)
+  @open.retain(request => request.0 != id)
+  @handed_over.retain(other => other != id)
+}
+
+// Does for one request what its task would, and returns whether there was anything to do.
+fn Trial.run_task(edit self, edit tx: Tx, id: RequestId, kind: Kind) -> Bool {
+  if @handed_over.has(id) {
+    outcome = @board.outcome(id) else return false
+    @handed_over.retain(other => other != id)
+    if kind is :read and outcome is :lost { @board.retry(edit tx, id) } else { @close(edit tx, id) }
+    return true
+  }
+
+  if not @board.is_turn_of(id) { return false }
+  has_worker = match kind {
+    :read => @board.dispatch_read(edit tx, @saved, id, false, Clock.monotonic()) is not :nowhere
+    :write => {
+      @board.take_turn(id)
+      @board.dispatch_write(edit tx, id)
+    }
+  }
+
+  if has_worker { @handed_over.push(id) } else { @close(edit tx, id) }
+  true
+}
+
+fn Trial.run_tasks(edit self, edit tx: Tx) {
+  var index = 0
+  while index < @open.size {
+    (id, kind, _) = @open[index]
+    index = if @run_task(edit tx, id, kind) { 0 } else { index + 1 }
+  }
+}
+
+fn Trial.is_open(self, id: RequestId) -> Bool { @open.any(request => request.0 == id) }
+
+fn Trial.send(edit self, edit tx: Tx, to: Database) {
+  if @board.position(to.worker()) is none { return }
+  job = @board.take_job(edit tx, @saved, to.worker()) else return
+  expect @is_open(job.id) and not @saved.is_paused(to.worker())
+
+  (id, kind, tables) = @open.first_where(request => request.0 == job.id) else panic("it's open")
+  expect job.kind == kind and (kind is :read or to is :main)
+  expect not @sent.any(earlier => earlier.id == id and earlier.to == to)
+
+  // Only a read that its caller has given up may still be running on one of these tables.
+  for other in @owed.filter(other => other.kind is :write or @is_open(other.id)) {
+    expect other.tables != tables and other.tables is not :both and tables is not :both
+  }
+
+  @sent.push(Sent { id, kind, tables, to })
+  @owed.push(Sent { id, kind, tables, to })
+}
+
+fn Trial.answer(edit self, edit tx: Tx, from: Database, pick: Int) {
+  jobs = @owed.filter(job => job.to == from)
+  if jobs.is_empty() { return }
+  job = jobs[pick % jobs.size]
+  expect @board.answer(edit tx, from.worker(), job.id, 10, Frozen.of([]))
+  @owed.retain(other => other != job)
+}
+
+fn Trial.leave(edit self, edit tx: Tx, database: Database) {
+  @board.leave(edit tx, database.worker())
+  @owed.retain(job => job.to != database)
+}
+
+fn Trial.play(edit self, edit tx: Tx, step: Step) {
+  match step {
+    :open(kind, tables) => {
+      names = tables.names.split(',').filter_map(name => TableName.of(name))
+      id = @board.open(Request { kind, caller: "ann", tables: names, query: Frozen.of([]) })
+      @open.push((id, kind, tables))
+    }
+    :give_up(pick) => if not @open.is_empty() { @close(edit tx, @open[pick % @open.size].0) }
+    :send(database) => @send(edit tx, database)
+    :answer(database, pick) => @answer(edit tx, database, pick)
+    :join_or_leave(database) => if not @board.join(edit tx, database.worker(), 10) {
+      @leave(edit tx, database)
+    }
+    :pause_or_resume => if @saved.is_paused("east") {
+      @saved.resume("east")
+    } else {
+      @saved.pause("east", Moment.epoch())
+    }
+  }
+
+  @run_tasks(edit tx)
+
+  // The workers' loads are the answers that they owe, and the jobs that open requests have queued.
+  queued = @handed_over.count(id => not @owed.any(job => job.id == id))
+  expect @board.load("main") + @board.load("east") == @owed.size + queued
+}
+
+test "no job is sent twice, late or out of turn, and no request is forgotten" (steps: List<Step>) {
+  var tx = Tx.for_test(), trial = Trial { board: board_with(edit tx, ["main", "east"]) }
+  for step in steps { trial.play(edit tx, step) }
+
+  // Once the workers have gone, every request ends without having to time out.
+  for database in Database.all { trial.leave(edit tx, database) }
+  trial.run_tasks(edit tx)
+  expect trial.open.is_empty()
+  expect trial.board.entries.is_empty() and trial.board.turns.is_empty()
+}
