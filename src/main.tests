@@ -494,6 +494,113 @@ test "a write is remembered even if its app hangs up first" {
   })
 }
 
+// ## How long a read waits
+
+// Leaves ann's read waiting for a copy to reach 101, which east hasn't.
+fn begin_waiting_read() {
+  expect_write("ann orders", needs: 0, at: 101)
+  tell("app", "READ ann orders q")
+  expect receive("main") == "" and receive("east") == ""
+}
+
+test "a waiting read goes to a fresh copy as soon as that's resumed" {
+  with_cluster(() => {
+    join("west", 101)
+    expect ask("admin", "PAUSE west") == "OK paused"
+    begin_waiting_read()
+    expect ask("admin", "RESUME west") == "OK serving"
+    serve("west", "READ 101 q", 101)
+    expect receive("app") == "OK west 101 rows"
+  })
+}
+
+test "a waiting read goes to a fresh copy as soon as that dials in" {
+  with_cluster(() => {
+    begin_waiting_read()
+    ["OK", "READ", id, "101", "q"] = ask("west", "WORKER west-token-0123456789 101").words().list()
+      else panic("west wasn't sent the read")
+    tell("west", "ANSWER {id} 101 rows")
+    expect receive("app") == "OK west 101 rows"
+  })
+}
+
+test "a waiting read goes to a copy as soon as another answer shows that it has caught up" {
+  with_cluster(() => {
+    tell("other", "READ bo orders q")
+    id = expect_job("east", "READ 0 q")
+    begin_waiting_read()
+    serve_after("east", "ANSWER {id} 101 rows", "READ 101 q", 101)
+    expect receive("app") == "OK east 101 rows"
+  })
+}
+
+test "a read stops waiting as soon as the last copy leaves or is paused" {
+  with_cluster(() => {
+    begin_waiting_read()
+    if each(false, true) {
+      expect ask("admin", "PAUSE east") == "OK paused"
+    } else {
+      scenarios.close("east")
+    }
+
+    serve("main", "READ 101 q", 101)
+    expect receive("app") == "OK main 101 rows"
+  })
+}
+
+test "a read's wait doesn't start again after a report or a failed attempt" {
+  with_cluster("--wait=2s", () => {
+    join("west", 80)
+    begin_waiting_read()
+    wait(500ms)
+    tell("east", "AT 90")
+    wait(500ms)
+
+    // West takes the read and fails it, which leaves east, still behind.
+    id = ask("west", "AT 101").words().get(1) else panic("west wasn't sent the read")
+    if each(false, true) { tell("west", "ANSWER {id} 100 rows") } else { scenarios.close("west") }
+    wait(500ms)
+    expect receive("main") == ""
+
+    wait(500ms)
+    serve("main", "READ 101 q", 101)
+    expect receive("app") == "OK main 101 rows"
+  })
+}
+
+test "by default, a read waits 100 ms for a copy" {
+  with_cluster("", () => {
+    expect_write("ann orders", needs: 0, at: 101)
+    began = Clock.monotonic()
+    tell("app", "READ ann orders q")
+    expect write_bytes("main", "", 1m).bytes().ends_with(" 101 q\n")
+
+    // That step returned 100 ms after the job came, and a scene's steps add a few more.
+    expect 100ms <= Clock.monotonic() - began - 100ms < 110ms
+  })
+}
+
+test "by default, a request times out after 30 seconds" {
+  with_cluster("--silence=1h", () => {
+    tell("app", "READ ann orders q")
+    wait(29.9s)
+    expect receive("app") == ""
+    wait(100ms)
+    expect receive("app") == "ERR timeout"
+  })
+}
+
+test "by default, a worker may be silent for 10 seconds" {
+  with_relay("", () => {
+    sign_in_admin()
+    join("main", 100)
+    wait(9.5s)
+    expect status()[1] == "main serving position=100 lag=0 load=0"
+    wait(500ms)
+    expect status()[1] == "main offline"
+  })
+}
+
 // ## Jobs that are queued for a worker
 
 // Sends a worker more than its connection holds, so that later jobs stay in the relay's queue until
