@@ -210,6 +210,19 @@ test "a caller who has seen a table isn't sent to a copy that's further back" {
   })
 }
 
+test "an answer can raise its worker's position, but only a report can lower it" {
+  with_cluster(() => {
+    expect_read("ann orders", "east", needs: 0, at: 90)
+    expect status()[2] == "east serving position=90 lag=10 load=0"
+    expect_read("bo orders", "east", needs: 0, at: 70)
+    expect status()[2] == "east serving position=90 lag=10 load=0"
+    expect_read("ann orders", "east", needs: 90, at: 90)
+
+    tell("east", "AT 70")
+    expect status()[2] == "east serving position=70 lag=30 load=0"
+  })
+}
+
 test "a read waits briefly for a copy to catch up, and otherwise uses the main worker" {
   with_cluster(() => {
     expect_read("ann orders", "east", needs: 0, at: 90)

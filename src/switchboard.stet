@@ -109,6 +109,8 @@ pub fn Switchboard.leave(edit self, edit tx: Tx, name: WorkerName) {
 
 // The latest report counts even if it's lower, since a copy may be restored from a backup.
 pub fn Switchboard.report(edit self, edit tx: Tx, name: WorkerName, position: Position) {
+  claim @position(name) == position
+
   if position == @workers.at(name).position { return }
   @workers.at_to_edit(name).position = position
   tx.wake_all(routes_changed)
@@ -129,7 +131,17 @@ pub fn Switchboard.load(self, name: WorkerName) -> Int { @workers.get(name)?.loa
 
 // The copies that are connected, in order of name.
 pub fn Switchboard.copies(self, saved: State) -> List<Candidate> {
-  @workers.keys_where((name, _) => name != main_worker).sorted().map(name => {
+  claim every each in result {
+    each.name != main_worker
+      and @position(each.name) == each.position
+      and each.is_paused == saved.is_paused(each.name)
+  }
+
+  claim every name in @workers.keys() {
+    name == main_worker or any each in result { each.name == name }
+  }
+
+  @workers.keys().filter(name => name != main_worker).sorted().map(name => {
     worker = @workers.at(name)
     Candidate {
       name,
@@ -167,8 +179,30 @@ pub fn Switchboard.is_turn_of(self, id: RequestId) -> Bool {
   @turns.at(@entries.at(id).request.caller).may_start(id)
 }
 
+// This copy is connected, isn't paused, hasn't had the read yet, and has reported every position
+// that the read's caller has written or seen in its tables.
+spec fn Switchboard.copy_can_serve(self, saved: State, entry: Entry, name: WorkerName) -> Bool {
+  name != main_worker
+    and not saved.is_paused(name)
+    and not entry.tried.has(name)
+    and @position(name) is some(position)
+    and every table_name in entry.request.tables {
+      mark = saved.marks.mark(entry.request.caller, table_name)
+      position >= mark.position and not mark.is_in_doubt
+    }
+}
+
 // No worker gets a read twice, so one that crashes its workers can't go round forever.
 pub fn Switchboard.route(self, saved: State, id: RequestId, may_wait: Bool) -> Route {
+  // A read goes to a copy just when one can serve it.
+  claim if result is :to_copy(name) {
+    @copy_can_serve(saved, @entries.at(id), name)
+  } else {
+    every name in @workers.keys() { not @copy_can_serve(saved, @entries.at(id), name) }
+  }
+
+  claim may_wait or result is not :wait
+
   entry = @entries.at(id)
   copies = @copies(saved).filter(candidate => not entry.tried.has(candidate.name))
   has_main = @has_main() and not entry.tried.has(main_worker)
@@ -185,6 +219,9 @@ pub fn Switchboard.dispatch_read(
   may_wait: Bool,
   now: MonotonicTime,
 ) -> Route {
+  claim result == (old self).route(saved, id, may_wait)
+  claim if result is :to_copy(name) { @workers.at(name).unsent.has(id) }
+  claim if result is :to_main { @workers.at(main_worker).unsent.has(id) }
   claim if result is :to_copy(_) | :to_main { @holds_its_tables(id) }
 
   route = @route(saved, id, may_wait)
@@ -343,6 +380,14 @@ pub fn Switchboard.answer(
   position: Position,
   body: Payload?,
 ) -> Bool {
+  // An answer can only raise its worker's position, and one that isn't owed changes nothing.
+  claim result == (old self).workers.at(name).unanswered.has(id)
+  claim if result {
+    @position(name) == max(position, (old self).workers.at(name).position)
+  } else {
+    identical(self, old self)
+  }
+
   if not @workers.at(name).unanswered.has(id) { return false }
   @workers.at_to_edit(name).unanswered.remove(id)
 
