@@ -9,10 +9,17 @@ import system
 import tasks
 import server/listener
 import server/saved_state
+import ./admin
 import ./config { Config, Timing }
+import ./protocol
 import ./state { database }
 import ./switchboard { Board }
 import ./talk
+import ./worker
+
+// Only an administrator's command ends a pause, and jobs are written out in just one place.
+claim never uses state.State.resume except [admin.set_paused]
+claim never uses protocol.job_line except [worker.send_jobs]
 
 data Options is cli.Cli {
   listen: net.Address,      // where apps, workers and administrators connect

@@ -146,6 +146,22 @@ test "a pause is saved until the copy is resumed" {
   })
 }
 
+test "resuming one copy leaves another paused" {
+  with_cluster(() => {
+    for name in ["east", "west"] { expect ask("admin", "PAUSE {name}") == "OK paused" }
+    expect ask("admin", "RESUME west") == "OK offline"
+    expect_read("ann orders", "main", needs: 0, at: 100)
+  })
+}
+
+test "a pause or a resume that can't be saved is refused" {
+  with_cluster(() => {
+    expect ask("admin", "PAUSE west") == "OK paused"
+    set_disk_fault(:error)
+    expect ask("admin", each("PAUSE east", "RESUME west")) == "ERR storage"
+  })
+}
+
 // ## Workers
 
 test "the status shows how far each worker has got" {

@@ -27,10 +27,20 @@ pub fn State.new() -> State { State {} }
 
 pub fn State.is_paused(self, name: WorkerName) -> Bool { @pauses.has(name) }
 
+spec fn State.has_same_other_pauses(self, before: State, name: WorkerName) -> Bool {
+  every other: WorkerName {
+    other == name or @is_paused(other) == before.is_paused(other)
+  }
+}
+
 pub fn State.pause(edit self, name: WorkerName, now: Moment) {
-  claim @is_paused(name)
+  claim @is_paused(name) and @has_same_other_pauses(old self, name)
 
   if not @pauses.has(name) { @pauses.insert(name, Pause { since: now }) }
 }
 
-pub fn State.resume(edit self, name: WorkerName) { @pauses.remove(name) }
+pub fn State.resume(edit self, name: WorkerName) {
+  claim not @is_paused(name) and @has_same_other_pauses(old self, name)
+
+  @pauses.remove(name)
+}

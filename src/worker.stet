@@ -3,11 +3,12 @@ import net
 import shared_state
 import tasks
 import server/listener
+import server/saved_state
 import ./config { Config }
 import ./names { Position, RequestId, WorkerName }
 import ./protocol
 import ./refusal { Refusal }
-import ./state { database }
+import ./state { database, State }
 import ./switchboard { Board, Job, Payload }
 
 const max_line_size = 1 << 20
@@ -48,6 +49,11 @@ pub fn serve(
 
 // Returns when the connection can't be written to, or this task is canceled.
 fn send_jobs(socket: net.Conn, name: WorkerName) {
+  // A worker is sent only what has just been taken from its own queue.
+  claim before protocol.job_line(job) {
+    last take_job(name) returned some(taken) and identical(taken, job)
+  }
+
   work_added = switchboard.work_added.derive_from_text(name)
   while work_added.wait_until(
     forever,
@@ -59,6 +65,13 @@ fn send_jobs(socket: net.Conn, name: WorkerName) {
 }
 
 fn take_job(name: WorkerName) -> Job? {
+  // The pauses are read again for each job.
+  claim before switchboard.Switchboard.take_job(_, _, saved, worker) {
+    worker == name
+      and last saved_state.Database<State>.state returned latest
+      and identical(latest.value, saved)
+  }
+
   saved = database.state()
   shared_state.change(Board, (board, tx) => board.take_job(edit tx, saved, name))
 }
