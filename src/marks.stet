@@ -36,11 +36,17 @@ pub spec fn Marks.mark(self, caller: Caller, table_name: TableName) -> Mark {
   @rows.row((caller, table_name)) else Mark {}
 }
 
+pub spec fn Marks.has(self, caller: Caller, table_name: TableName) -> Bool {
+  @rows.row((caller, table_name)) is not none
+}
+
 fn Marks.get(self, caller: Caller, table_name: TableName) -> Mark {
   @rows.get((caller, table_name)) else Mark {}
 }
 
 pub fn Marks.has_all(self, caller: Caller, tables: [TableName]) -> Bool {
+  claim result == every name in tables { @has(caller, name) }
+
   tables.all(name => @rows.has((caller, name)))
 }
 

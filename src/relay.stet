@@ -18,9 +18,20 @@ fn close(id: RequestId) {
   shared_state.change(Board, (board, tx) => board.close(edit tx, id))
 }
 
+// Marks are never freed, so they have to leave room for the results that are under way. The largest
+// takes over 3 MiB to read, and a worker's connection is ended if that doesn't fit.
+const memory_for_results = 16 << 20
+
 fn open(request: Request) -> Ticket {
+  // Only a request that needs a new mark is refused.
+  claim if fails {
+    any saved_state.Database<State>.state returned saved {
+      any name in request.tables { not saved.marks.has(request.caller, name) }
+    }
+  }
+
   // New marks stop while there's still memory to serve the callers that the relay knows.
-  if not server_config.has_memory_for_growth()
+  if not server_config.has_memory_for_growth(memory_for_results)
       and not database.state().marks.has_all(request.caller, request.tables) {
     fail Refusal.full
   }

@@ -1,5 +1,5 @@
 #!/usr/bin/env python3
-"""Checks the built relay on real sockets: load, the largest lines, a kill and a shutdown.
+"""Checks the built relay on real sockets: load, the largest lines, restarts and low memory.
 
 The test runner starts this in an empty folder, and sets PROGRAM and PORT.
 """
@@ -18,14 +18,21 @@ def token(name):
     return f"{name}-token-0123456789"
 
 
-def start_relay():
+def long_name(number):
+    return str(number).ljust(128, "x")
+
+
+MOST_TABLES = ",".join(long_name(number) for number in range(256))
+
+
+def start_relay(**settings):
     tokens = {
         "APP_TOKENS": f"shop:{token('app')}",
         "ADMIN_TOKENS": f"dba:{token('admin')}",
         "WORKER_TOKENS": ",".join(f"{name}:{token(name)}" for name in LAGS),
     }
     command = [PROGRAM, "--listen", f"127.0.0.1:{PORT}"]
-    relay = subprocess.Popen(command, env=os.environ | tokens, stdout=subprocess.PIPE)
+    relay = subprocess.Popen(command, env=os.environ | tokens | settings, stdout=subprocess.PIPE)
     assert relay.stdout.readline().startswith(b"listening")
     return relay
 
@@ -131,9 +138,8 @@ async def check_pause_under_load(seen, east):
 
 async def check_largest_lines():
     app = await open_app()
-    caller, tables = "c" * 128, ",".join(f"{i:03}".ljust(128, "t") for i in range(256))
     for verb in ["WRITE", "READ"]:
-        start = f"{verb} {caller} {tables} "
+        start = f"{verb} {long_name(0)} {MOST_TABLES} "
         query = "q" * (MAX_REQUEST - len(start))
         assert (await app.ask(start + query)).split()[3] == query
 
@@ -150,7 +156,65 @@ async def check_largest_lines():
     assert await app.ask("READ big t ".ljust(MAX_REQUEST + 1, "q")) == "ERR too_long"
 
 
-async def main():
+async def fill_memory(app):
+    """Adds marks until new callers and new tables are all refused.
+
+    Memory use wavers near the limit, so one refusal needn't be followed by another.
+    """
+    for number in range(2_000):
+        requests = [
+            f"WRITE {long_name(number)} {MOST_TABLES} q",
+            f"WRITE {long_name(0)} {long_name(0)},new-{number} q",
+            f"READ stranger-{number} orders q",
+        ]
+        replies = [await app.ask(request) for request in requests]
+        assert all(reply.startswith("OK ") or reply == "ERR full" for reply in replies), replies
+        assert number > 100 or "ERR full" not in replies
+        if replies == ["ERR full"] * 3:
+            return
+    raise AssertionError("memory never ran short")
+
+
+async def check_known_callers(apps):
+    """Each app takes one of fill_memory's callers. A worker that's dropped stays away."""
+
+    async def carry_on(number, app):
+        start = f"{long_name(number)} {MOST_TABLES}"
+        written = await app.ask(f"WRITE {start} q")
+        assert written.startswith("OK main "), written
+        read = await app.ask(f"READ {start} fill {MAX_ANSWER}")
+        assert read.startswith("OK ") and len(read) > MAX_ANSWER - 64, read[:64]
+        assert int(read.split()[2]) >= int(written.split()[2])
+
+    for _ in range(3):
+        await asyncio.gather(*(carry_on(number, app) for number, app in enumerate(apps)))
+
+    admin = await Connection.open(f"ADMIN {token('admin')}")
+    assert await admin.ask("PAUSE west") == "OK paused"
+    assert await admin.ask("RESUME west") == "OK serving"
+    assert await admin.ask("STATUS") == "OK 3"
+    for name in LAGS:
+        assert (await admin.receive()).startswith(f"{name} serving ")
+
+
+async def check_low_memory():
+    for is_restart in [False, True]:
+        relay = start_relay(STET_MEMORY="64M", DATA="low-memory")
+        try:
+            workers = [await Worker(name).join() for name in LAGS]
+            apps = [await open_app() for _ in range(6)]
+            if not is_restart:
+                await fill_memory(apps[0])
+
+            await check_known_callers(apps)
+            for worker in workers:
+                worker.stop()
+        finally:
+            relay.kill()
+            relay.wait()
+
+
+async def check_load_and_restart():
     seen = collections.defaultdict(int)
     relay = start_relay()
     try:
@@ -171,6 +235,11 @@ async def main():
         assert await asyncio.to_thread(relay.wait, 20) == 0
     finally:
         relay.kill()
+
+
+async def main():
+    await check_load_and_restart()
+    await check_low_memory()
 
 
 asyncio.run(asyncio.wait_for(main(), 100))
