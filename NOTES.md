@@ -45,6 +45,8 @@
 - A preview shares each read evenly among the copies that are serving now and were fresh enough when
   it was first routed. It doesn't guess whether another would have caught up during the wait, and it
   starts from nothing after a restart.
+- A preview counts every read that was routed, even one that then failed, but not one that got `busy`
+  or `full` first. Reads are counted by the second, so one may drop out after 59 seconds.
 - When memory is within 16 MiB of 70% full, a request for a new caller or table gets `full`, and the
   others carry on. That room is for the results that are under way.
 - A line that's malformed or too long ends its connection, and so do ten idle minutes.

@@ -47,3 +47,24 @@ test "what a plan moves is what the other workers gain, and none of them loses a
   gains.push(after.left_over - before.left_over)
   expect gains.all(gain => gain >= 0) and gains.sum() == moved
 }
+
+// Each read comes so many tenths of a second after the one before.
+test "every read of the last 59 seconds is counted, and none that's a minute old" (
+  reads: List<(Subset, u8)>,
+  later: u8,
+) {
+  var history = History(), now = Clock.monotonic(), times = List<(Subset, MonotonicTime)>()
+  for (fresh, gap) in reads {
+    now = now + 100ms * Int(gap)
+    history.count_read(names_in(fresh), now)
+    times.push((fresh, now))
+  }
+
+  now = now + 250ms * Int(later)
+  groups = history.recent_reads(now)
+  for (fresh, _) in reads {
+    ages = times.filter(it => it.0 == fresh).map(it => now - it.1)
+    counted = groups.filter(group => group.fresh == names_in(fresh)).sum(group => group.reads)
+    expect ages.count(age => age <= 59s) <= counted <= ages.count(age => age < 1m)
+  }
+}

@@ -514,6 +514,19 @@ test "a read that times out frees its tables, and its late answer goes nowhere" 
   })
 }
 
+test "a write that has timed out frees its tables when the main worker leaves, and stays in doubt" {
+  with_cluster("--timeout=2s", () => {
+    _ = begin_request("app", "WRITE", "orders")
+    wait(2s)
+    expect receive("app") == "ERR unknown"
+
+    scenarios.close("main")
+    wait(10ms)
+    join("main", 101)
+    expect_read("ann orders", "main", needs: 0, at: 101)
+  })
+}
+
 test "a write is remembered even if its app hangs up first" {
   with_cluster(() => {
     tell("other", "WRITE ann orders w")
@@ -747,6 +760,29 @@ test "a preview counts a read once, however long it waited and however often it 
   })
 }
 
+test "a preview counts reads that were refused or timed out, and no writes" {
+  with_cluster("--timeout=2s", () => {
+    _ = begin_request("app", "READ", "orders")
+    wait(2s)
+    expect receive("app") == "ERR timeout"
+    expect_write("bo orders", needs: 0, at: 101)
+
+    for name in ["main", "east"] { scenarios.close(name) }
+    wait(10ms)
+    expect ask("app", "READ cy orders q") == "ERR unavailable"
+    expect preview("east")[1].starts_with("reads=2 ")
+  })
+}
+
+test "a preview credits a resumed copy with the reads that it could have served while paused" {
+  with_cluster(() => {
+    expect ask("admin", "PAUSE east") == "OK paused"
+    expect_read("ann orders", "main", needs: 0, at: 100)
+    expect ask("admin", "RESUME east") == "OK serving"
+    expect preview("east")[1] == "reads=1 moved=1 to_copies=0 to_main=1 refused=0"
+  })
+}
+
 // ## Failures
 
 fn hang_up_everyone() {
@@ -834,6 +870,40 @@ test "a write that's still being saved when the main worker dials in again is se
     expect serve_any("main", 101)
     wait(2s)
     expect receive("app") == "OK main 101 rows" and receive("main") == ""
+  })
+}
+
+test "a write that's still being saved when the main worker leaves is refused, and never sent" {
+  with_cluster(() => {
+    set_disk_fault(:slow(1s))
+    tell("app", "WRITE ann orders w")
+    scenarios.close("main")
+    wait(2s)
+    expect receive("app") == "ERR unavailable"
+
+    set_disk_fault(:ok)
+    join("main", 100)
+    expect receive("main") == ""
+  })
+}
+
+test "a result that's too large fails only its own request" {
+  with_cluster(() => {
+    (verb, refusal) = each(("READ", "ERR too_large"), ("WRITE", "ERR unknown"))
+    (worker, id) = begin_request("app", verb, "orders")
+    _ = write_bytes(worker, "ANSWER {id} 80 {"x".repeat(1 << 20)}\n", 1s)
+    expect receive("app") == refusal
+
+    // The write has happened, so no copy is trusted to have it.
+    expect_read("ann orders", worker, needs: 0, at: 101)
+  })
+}
+
+test "a malformed line ends an app's or an administrator's connection" {
+  with_cluster(() => {
+    (connection, line) = each(("app", "READ ann orders"), ("app", "PAUSE east"), ("admin", "PAUSE"))
+    reply = write_bytes(connection, "{line}\n", 1s)
+    expect reply.bytes() == "ERR bad\n" and reply.is_closed()
   })
 }
 
