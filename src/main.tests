@@ -318,6 +318,14 @@ test "an answer is checked against every table of its read, and remembered for e
   })
 }
 
+test "an answer is remembered even if it's no news for the read's first table" {
+  with_cluster(() => {
+    expect_read("ann users", "east", needs: 0, at: 90)
+    expect_read("ann users,orders", "east", needs: 90, at: 90)
+    expect_read("ann orders", "east", needs: 90, at: 90)
+  })
+}
+
 // ## Writes
 
 fn expect_write(caller_and_tables: Str, needs: Int, at: Int) {
@@ -423,6 +431,50 @@ test "a read keeps its tables until what it saw is on disk" {
     expect receive("app") == "OK east 90 rows"
     serve("east", "READ 90 q", 90)
     expect receive("other") == "OK east 90 rows"
+  })
+}
+
+test "a read that has to wait again gives up its tables meanwhile" {
+  with_cluster(() => {
+    join("west", 80)
+    expect_write("ann orders", needs: 0, at: 101)
+    tell("east", "AT 101")
+    tell("app", "READ ann orders,users q")
+    _ = expect_job("east", "READ 101 q")
+    tell("other", "READ ann users q")
+
+    scenarios.close("east")
+    serve("west", "READ 0 q", 80)
+    expect receive("other") == "OK west 80 rows"
+  })
+}
+
+test "a read's reply doesn't wait for a write that was sent behind it" {
+  with_cluster(() => {
+    tell("app", "READ ann users q\nWRITE ann orders w")
+    serve("east", "READ 0 q", 80)
+    expect receive("app") == "OK east 80 rows"
+    serve("main", "WRITE 0 w", 101)
+    expect receive("app") == "OK main 101 rows"
+  })
+}
+
+test "a write that's refused after waiting for its turn leaves nothing in doubt" {
+  with_cluster(() => {
+    (_, id) = begin_request("app", "READ", "orders")
+    tell("other", "WRITE ann orders w")
+    scenarios.close("main")
+    tell("east", "ANSWER {id} 80 rows")
+    expect receive("app") == "OK east 80 rows" and receive("other") == "ERR unavailable"
+    expect_read("ann orders", "east", needs: 80, at: 80)
+  })
+}
+
+test "a write is confirmed even from an earlier position, and its mark stays where it was" {
+  with_cluster(() => {
+    expect_read("ann orders", "east", needs: 0, at: 110)
+    expect_write("ann orders", needs: 110, at: 101)
+    expect_read("ann orders", "east", needs: 110, at: 110)
   })
 }
 
@@ -587,6 +639,14 @@ test "a read stops waiting as soon as the last copy leaves or is paused" {
 
     serve("main", "READ 101 q", 101)
     expect receive("app") == "OK main 101 rows"
+  })
+}
+
+test "a waiting read is refused as soon as no worker is left" {
+  with_cluster(() => {
+    begin_waiting_read()
+    for name in ["main", "east"] { scenarios.close(name) }
+    expect receive("app") == "ERR unavailable"
   })
 }
 

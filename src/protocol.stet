@@ -64,6 +64,13 @@ pub fn parse_request(line: [u8]) -> Request? {
 
 // As in SQL, `Orders` and `orders` are the same table.
 fn parse_tables(list: Str) -> List<TableName>? {
+  // No table is left out.
+  claim if result is some(tables) {
+    every name in list.split(',') {
+      any each in tables { each == name.lower_ascii() }
+    }
+  }
+
   var tables = List<TableName>()
   for name in list.split(',') {
     tables.push_unique(try TableName.of(name.lower_ascii()))

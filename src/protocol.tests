@@ -44,3 +44,9 @@ test "no line makes a parser panic" (rest: List<u8>) {
   _ = (parse_greeting(line), parse_request(line))
   _ = (parse_worker_message(line), parse_admin_command(line))
 }
+
+test "a request keeps its caller's name as it is, and every table that it lists" {
+  names = List.filled_by(each(1, 3, 256), index => "table-{index}")
+  request = parse_request("READ Ann {names.join(",").upper_ascii()} q") else panic("it's valid")
+  expect request.caller == "Ann" and request.tables.map(name => "{name}") == names
+}

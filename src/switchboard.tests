@@ -85,7 +85,7 @@ fn Database.worker(self) -> WorkerName {
 }
 
 fn Trial.close(edit self, edit tx: Tx, id: RequestId) {
-  @board.close(edit tx, id)
+  for _ in 0..2 { @board.close(edit tx, id) }  // as a cleanup that's interrupted does
   @open.retain(request => request.0 != id)
   @handed_over.retain(other => other != id)
 }
