@@ -21,6 +21,11 @@ real ones should be random. The worker named `main` is the main worker, and the 
 Marks and pauses are saved in the folder that `DATA` names, or ./data. There's no TLS, so keep the
 relay on a private network.
 
+Marks are kept in memory too. `STET_MEMORY` sets the limit, which should be at least `64M`. New marks
+stop 16 MiB short of 70% of it, which leaves room for the results that are under way. If those take
+more at once, connections may be ended, even a worker's. With 80 MB and no room for new marks, that
+has happened with 16 results of 1 MiB.
+
 | Option | Default | How long |
 |-|-|-|
 | `--wait` | 100ms | a read waits for a copy to catch up |
@@ -108,23 +113,38 @@ or are `refused` if the main worker isn't connected.
 
 ## What's proved, and what's tested
 
-Proved, taking the store's word for its tables:
-- Once an answer about a table is recorded for a caller, no earlier position meets what that caller
-  needs from it. No change ever removes a mark or moves it back.
-- A write doesn't change what a read of other tables needs, or what another caller's does.
-- In a caller's line of requests, no two run on the same table at once, and one is held up only by
-  another that shares a table with it.
-- Of the copies offered, the choice is never one that's paused or behind, and is always a copy if
-  one qualifies. A copy that the saved state shows as paused is handed no job, even a queued one.
-- A write is queued for a worker at most once, after the step that saves it as in doubt, and from
-  then on its only refusal is `unknown`.
-- A preview makes no change to the relay's state. Its shares add up to the reads that it's given,
-  and leave none on a copy in the plan.
+Proved, taking the libraries' word for their tables and saves:
+- **Marks.** Once an answer about a table is recorded for a caller, no earlier position meets what
+  that caller needs from it. No change ever removes a mark or moves it back. A write doesn't change
+  what a read of other tables needs, or what another caller's does.
+- **Every table counts.** Reading a request's list of tables drops none. A read's answer is returned
+  only once it's recorded for each of them, and a write is queued only once each is recorded as in
+  doubt. That those records reach the disk and outlast a crash is only tested.
+- **Turns.** A request joins its caller's line for just the tables that it lists. No two in a line
+  run on the same table at once, and one is held up only by another that shares a table with it. A
+  read has its turn when it's queued for a worker, and a write takes its turn before it's saved as in
+  doubt. That each then keeps its turn until its answer is saved is only tested.
+- **Routing.** A read is routed to a copy just when there's one that's connected, isn't paused, hasn't
+  been tried and has reported all of the read's marks, none of which is in doubt. An answer can only
+  raise its worker's position.
+- **Pauses.** The saved pauses are read again for each job, and a copy that they show as paused is
+  handed no job, even a queued one. Only the code for `PAUSE` and `RESUME` calls the function that
+  ends a pause, and a change to one copy's pause leaves the others' alone.
+- **Writes.** A write is queued at most once, and only for the main worker. From then on its only
+  refusal is `unknown`.
+- **Queues.** A job leaves its worker's queue when it's sent, or when its request ends. A write that's
+  given up after it was sent keeps its tables. When a worker leaves, no request in its queues is left
+  waiting for it. That the queues and the requests agree at all times is only tested.
+- **Previews.** A preview makes no change to the relay's state. Its shares add up to the reads that
+  it's given, and leave none on a copy in the plan. Counting those reads is only tested.
+- **Memory.** A request is refused as `full` only if one of its tables has no mark for its caller.
 
 Checked on every read: the answer is compared with the caller's marks before it's shown, and one from
-the past is asked for again elsewhere.
+the past is asked for again elsewhere. It's proved that this check can't be skipped, and that it
+passes an answer just if it would do for every table in the request.
 
-The rest is only tested, on a simulated network and disk, against a plain model, and on real sockets.
-That includes parsing, sign-in, passing the right marks and copies to those rules, matching answers
-to requests, the length of waits, sharing the load, counting reads for a preview, and surviving
-crashes and a full disk. Running out of memory has only been tried by hand.
+The rest is only tested, on a simulated network and disk, against plain models, and on real sockets.
+That includes the rest of parsing, sign-in, matching answers to requests, waking a request that
+waits, the length of waits and their defaults, sharing the load, and surviving crashes and a full
+disk. test/run.py fills a relay that has 64 MB, and checks that six known callers at a time carry on
+with the largest requests and results, before and after a restart.
