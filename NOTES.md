@@ -31,7 +31,9 @@
 - After a write whose position was never saved, that caller reads those tables only from the main
   worker, until it has answered once.
 - A write's answer is passed on whatever its position, since the write has happened.
-- A write that times out keeps its tables from its caller until the main worker answers or leaves.
+- A write that times out after it was sent keeps its tables from its caller until the main worker
+  answers or leaves. One that's still queued when it times out, or when the main worker leaves, is
+  never sent, though it too gets `unknown`.
 - A read doesn't wait if no copy is serving. It gets `unavailable` if it then has no main worker, and
   so does a write.
 - A read whose worker leaves, or answers from the past, moves on to one that it hasn't tried. A read
@@ -45,8 +47,8 @@
 - A preview shares each read evenly among the copies that are serving now and were fresh enough when
   it was first routed. It doesn't guess whether another would have caught up during the wait, and it
   starts from nothing after a restart.
-- A preview counts every read that was routed, even one that then failed, but not one that got `busy`
-  or `full` first. Reads are counted by the second, so one may drop out after 59 seconds.
+- A preview counts every read that was routed, even one that then failed, but not one that got
+  `busy` or `full` first. Reads are counted by the second, so one may drop out after 59 seconds.
 - When memory is within 16 MiB of 70% full, a request for a new caller or table gets `full`, and the
   others carry on. That room is for the results that are under way.
 - A line that's malformed or too long ends its connection, and so do ten idle minutes.

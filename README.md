@@ -122,22 +122,23 @@ Proved, taking the libraries' word for their tables and saves:
   doubt. That those records reach the disk and outlast a crash is only tested.
 - **Turns.** A request joins its caller's line for just the tables that it lists. No two in a line
   run on the same table at once, and one is held up only by another that shares a table with it. A
-  read has its turn when it's queued for a worker, and a write takes its turn before it's saved as in
-  doubt. That each then keeps its turn until its answer is saved is only tested.
-- **Routing.** A read is routed to a copy just when there's one that's connected, isn't paused, hasn't
-  been tried and has reported all of the read's marks, none of which is in doubt. An answer can only
-  raise its worker's position.
+  read has its turn when it's queued for a worker, and a write takes its turn before it's saved as
+  in doubt. That each then keeps its turn until its answer is saved is only tested.
+- **Routing.** A read is routed to a copy just when there's one that's connected, isn't paused,
+  hasn't been tried and has reported all of the read's marks, none of which is in doubt. An answer
+  can only raise its worker's position.
 - **Pauses.** The saved pauses are read again for each job, and a copy that they show as paused is
   handed no job, even a queued one. Only the code for `PAUSE` and `RESUME` calls the function that
   ends a pause, and a change to one copy's pause leaves the others' alone.
 - **Writes.** A write is queued at most once, and only for the main worker. From then on its only
   refusal is `unknown`.
-- **Queues.** A job leaves its worker's queue when it's sent, or when its request ends. A write that's
-  given up after it was sent keeps its tables. When a worker leaves, no request in its queues is left
-  waiting for it. That the queues and the requests agree at all times is only tested.
+- **Queues.** A job leaves its worker's queue when it's sent, or when its request ends. A write
+  that's given up after it was sent keeps its tables. When a worker leaves, no request in its queues
+  is left waiting for it. That the queues and the requests agree at all times is only tested.
 - **Previews.** A preview makes no change to the relay's state. Its shares add up to the reads that
   it's given, and leave none on a copy in the plan. Counting those reads is only tested.
-- **Memory.** A request is refused as `full` only if one of its tables has no mark for its caller.
+- **Memory.** The check for room refuses a request only if one of its tables has no mark for its
+  caller. That the others carry on is only tested.
 
 Checked on every read: the answer is compared with the caller's marks before it's shown, and one from
 the past is asked for again elsewhere. It's proved that this check can't be skipped, and that it
