@@ -39,11 +39,28 @@ def start_relay(**settings):
 
 class Connection:
     @classmethod
-    async def open(cls, greeting):
+    async def try_open(cls, greeting):
+        """Returns None if the relay has no room for it."""
         self = cls()
         self.reader, self.writer = await asyncio.open_connection("127.0.0.1", PORT, limit=4 << 20)
-        assert await self.ask(greeting) == "OK"
+        reply = await self.ask(greeting)
+        assert reply in ["OK", "ERR try_later"], reply
+        if reply == "OK":
+            return self
+        await self.close()
+        return None
+
+    @classmethod
+    async def open(cls, greeting):
+        self = await cls.try_open(greeting)
+        assert self, f"no room for {greeting}"
         return self
+
+    async def close(self):
+        """Returns once the relay has closed its side too."""
+        self.writer.write_eof()
+        await self.reader.read()
+        self.writer.close()
 
     def send(self, line):
         self.writer.write(f"{line}\n".encode())
@@ -94,6 +111,14 @@ class Worker:
 
 async def open_app():
     return await Connection.open(f"APP {token('app')}")
+
+
+async def open_all_apps():
+    """Opens connections until the relay refuses one."""
+    apps = []
+    while app := await Connection.try_open(f"APP {token('app')}"):
+        apps.append(app)
+    return apps
 
 
 async def run_load(seen, connections, requests):
@@ -214,6 +239,21 @@ async def check_low_memory():
             relay.wait()
 
 
+async def check_full_pool():
+    relay = start_relay(STET_MEMORY="64M", DATA="full-pool")
+    try:
+        apps = await open_all_apps()
+        workers = [await Worker(name).join() for name in LAGS]
+        admin = await Connection.open(f"ADMIN {token('admin')}")
+        assert await admin.ask("PAUSE east") == "OK paused"
+        assert (await apps[0].ask("WRITE ann orders q")).startswith("OK main ")
+        for worker in workers:
+            worker.stop()
+    finally:
+        relay.kill()
+        relay.wait()
+
+
 async def check_load_and_restart():
     seen = collections.defaultdict(int)
     relay = start_relay()
@@ -240,6 +280,7 @@ async def check_load_and_restart():
 async def main():
     await check_load_and_restart()
     await check_low_memory()
+    await check_full_pool()
 
 
 asyncio.run(asyncio.wait_for(main(), 100))
