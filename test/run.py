@@ -6,6 +6,8 @@ The test runner starts this in an empty folder, and sets PROGRAM and PORT.
 import asyncio
 import collections
 import os
+import random
+import resource
 import subprocess
 import time
 
@@ -25,14 +27,22 @@ def long_name(number):
 MOST_TABLES = ",".join(long_name(number) for number in range(256))
 
 
-def start_relay(**settings):
+def start_relay(workers=LAGS, max_files=None, **settings):
+    def limit_files():
+        if max_files:
+            resource.setrlimit(resource.RLIMIT_NOFILE, (max_files, max_files))
+
     tokens = {
         "APP_TOKENS": f"shop:{token('app')}",
         "ADMIN_TOKENS": f"dba:{token('admin')}",
-        "WORKER_TOKENS": ",".join(f"{name}:{token(name)}" for name in LAGS),
+        "WORKER_TOKENS": ",".join(f"{name}:{token(name)}" for name in workers),
     }
-    command = [PROGRAM, "--listen", f"127.0.0.1:{PORT}"]
-    relay = subprocess.Popen(command, env=os.environ | tokens | settings, stdout=subprocess.PIPE)
+    relay = subprocess.Popen(
+        [PROGRAM, "--listen", f"127.0.0.1:{PORT}"],
+        env=os.environ | tokens | settings,
+        stdout=subprocess.PIPE,
+        preexec_fn=limit_files,
+    )
     assert relay.stdout.readline().startswith(b"listening")
     return relay
 
@@ -254,6 +264,31 @@ async def check_full_pool():
         relay.wait()
 
 
+async def check_comings_and_goings(seed):
+    """However many connections the apps take, each worker and an administrator can have one."""
+    draw = random.Random(seed)
+    workers = ["main"] + [f"copy-{number}" for number in range(draw.randrange(8))]
+    limit = draw.choice([{"STET_MEMORY": "64M"}, {"STET_MEMORY": "128M"}, {"max_files": 128}])
+    greetings = [f"WORKER {token(name)} 0" for name in workers] + [f"ADMIN {token('admin')}"]
+    relay = start_relay(workers, DATA=f"comings-{seed}", **limit)
+    try:
+        apps, others = await open_all_apps(), {}
+        assert len(apps) >= 6
+        for _ in range(40):
+            greeting = draw.choice(greetings)
+            if greeting in others:
+                await others.pop(greeting).close()
+            else:
+                others[greeting] = await Connection.open(greeting)
+
+            # An app that hangs up makes room for another.
+            await apps.pop(draw.randrange(len(apps))).close()
+            apps += [await open_app()] + await open_all_apps()
+    finally:
+        relay.kill()
+        relay.wait()
+
+
 async def check_load_and_restart():
     seen = collections.defaultdict(int)
     relay = start_relay()
@@ -281,6 +316,8 @@ async def main():
     await check_load_and_restart()
     await check_low_memory()
     await check_full_pool()
+    for seed in range(8):
+        await check_comings_and_goings(seed)
 
 
 asyncio.run(asyncio.wait_for(main(), 100))
