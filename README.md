@@ -26,6 +26,10 @@ stop 16 MiB short of 70% of it, which leaves room for the results that are under
 more at once, connections may be ended, even a worker's. With 80 MB and no room for new marks, that
 has happened with 16 results of 1 MiB.
 
+There's room for one connection for each 4 MB, as far as the limit on open files allows. One is kept
+for each worker and two are spare, so that an administrator can get in. Apps may have the rest, which
+is 11 with `64M` and three workers, and any more get `ERR try_later`.
+
 | Option | Default | How long |
 |-|-|-|
 | `--wait` | 100ms | a read waits for a copy to catch up |

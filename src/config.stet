@@ -14,9 +14,13 @@ pub data Config {
   admin_tokens: Tokens,
   worker_tokens: Tokens,
   copies: List<WorkerName>,  // every copy that has a token, in order of name
+  max_apps: Int,             // how many of the connections may be apps'
 }
 
-pub fn load(timing: Timing) -> Config {
+// Besides each worker's, one is kept for an administrator, and one for whoever is signing in.
+const spare_connections = 2
+
+pub fn load(timing: Timing, max_connections: Int) -> Config {
   if timing.timeout <= 0s or timing.silence <= 0s {
     fail server_config.exit_error(2, "--timeout and --silence have to be more than 0")
   }
@@ -33,7 +37,12 @@ pub fn load(timing: Timing) -> Config {
     if name != main_worker { copies.push(name) }
   }
 
+  max_apps = max_connections - worker_tokens.names().size - spare_connections
+  if max_apps < 1 {
+    fail server_config.exit_error(2, "the limits on memory and open files leave no room for apps")
+  }
+
   app_tokens = server_config.tokens_from_env("APP_TOKENS")
   admin_tokens = server_config.tokens_from_env("ADMIN_TOKENS")
-  Config { timing, app_tokens, admin_tokens, worker_tokens, copies }
+  Config { timing, app_tokens, admin_tokens, worker_tokens, copies, max_apps }
 }

@@ -45,7 +45,8 @@ fn run_listener(address: net.Address, relay_config: Config) {
 fn main() {
   system.private_file_modes()  // so that this machine's other users can't read what it saves
   Options { listen: address, wait, timeout, silence } = cli.read<Options>("relay")
-  relay_config = config.load(Timing { wait, timeout, silence })
+  relay_config =
+    config.load(Timing { wait, timeout, silence }, talk.options.effective_max_connections())
   with saved_state.Store = database.open(), Board = switchboard.new(Clock.now()) {
     database.upkeep().run(() => run_listener(address, relay_config))
   }

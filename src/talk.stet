@@ -3,6 +3,7 @@ import net
 import server/auth_throttle
 import server/config as server_config { Tokens }
 import server/listener
+import server/slots
 import ./admin
 import ./app
 import ./config { Config }
@@ -37,7 +38,9 @@ fn sign_in_and_serve(edit connection: listener.Connection, line: [u8], config: C
   match greeting {
     :app(token) => {
       _ = verify(connection, token, config.app_tokens)
-      app.serve(edit connection, config.timing)
+      limit = slots.Limit { name: "apps", max_per_key: config.max_apps }
+      slots.try_run(limit, "all", () => app.serve(edit connection, config.timing))
+        else fail Refusal.try_later
     }
     :admin(token) => {
       _ = verify(connection, token, config.admin_tokens)

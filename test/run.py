@@ -12,6 +12,7 @@ import subprocess
 import time
 
 PROGRAM, PORT = os.environ["PROGRAM"], int(os.environ["PORT"])
+COMMAND = [PROGRAM, "--listen", f"127.0.0.1:{PORT}"]
 MAX_REQUEST, MAX_ANSWER = 64 << 10, 1 << 20
 LAGS = {"main": 0, "east": 0.02, "west": 0.5}  # in seconds
 
@@ -27,19 +28,22 @@ def long_name(number):
 MOST_TABLES = ",".join(long_name(number) for number in range(256))
 
 
+def tokens(workers):
+    return {
+        "APP_TOKENS": f"shop:{token('app')}",
+        "ADMIN_TOKENS": f"dba:{token('admin')}",
+        "WORKER_TOKENS": ",".join(f"{name}:{token(name)}" for name in workers),
+    }
+
+
 def start_relay(workers=LAGS, max_files=None, **settings):
     def limit_files():
         if max_files:
             resource.setrlimit(resource.RLIMIT_NOFILE, (max_files, max_files))
 
-    tokens = {
-        "APP_TOKENS": f"shop:{token('app')}",
-        "ADMIN_TOKENS": f"dba:{token('admin')}",
-        "WORKER_TOKENS": ",".join(f"{name}:{token(name)}" for name in workers),
-    }
     relay = subprocess.Popen(
-        [PROGRAM, "--listen", f"127.0.0.1:{PORT}"],
-        env=os.environ | tokens | settings,
+        COMMAND,
+        env=os.environ | tokens(workers) | settings,
         stdout=subprocess.PIPE,
         preexec_fn=limit_files,
     )
@@ -253,6 +257,7 @@ async def check_full_pool():
     relay = start_relay(STET_MEMORY="64M", DATA="full-pool")
     try:
         apps = await open_all_apps()
+        assert len(apps) == 11
         workers = [await Worker(name).join() for name in LAGS]
         admin = await Connection.open(f"ADMIN {token('admin')}")
         assert await admin.ask("PAUSE east") == "OK paused"
@@ -262,6 +267,14 @@ async def check_full_pool():
     finally:
         relay.kill()
         relay.wait()
+
+
+def check_no_room_for_apps():
+    """It refuses to start, rather than turn every app away."""
+    workers = ["main"] + [f"copy-{number}" for number in range(13)]
+    settings = os.environ | tokens(workers) | {"STET_MEMORY": "64M"}
+    ended = subprocess.run(COMMAND, env=settings, capture_output=True, timeout=10)
+    assert ended.returncode == 2 and b"no room for apps" in ended.stderr, ended
 
 
 async def check_comings_and_goings(seed):
@@ -316,6 +329,7 @@ async def main():
     await check_load_and_restart()
     await check_low_memory()
     await check_full_pool()
+    check_no_room_for_apps()
     for seed in range(8):
         await check_comings_and_goings(seed)
 
