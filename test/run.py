@@ -236,6 +236,25 @@ async def check_known_callers(apps):
         assert (await admin.receive()).startswith(f"{name} serving ")
 
 
+async def check_slow_apps(apps):
+    """All but one of the apps ask for the largest results, and don't read them for a while."""
+    quick, *slow = apps
+    for number, app in enumerate(slow, 1):
+        app.writer.transport.pause_reading()
+        for _ in range(8):
+            app.send(f"READ {long_name(number)} {long_name(0)} fill {MAX_ANSWER}")
+
+    await asyncio.sleep(1)
+    written = await quick.ask(f"WRITE {long_name(0)} {long_name(0)} q")
+    assert written.startswith("OK main "), written
+
+    for app in slow:
+        app.writer.transport.resume_reading()
+        for _ in range(8):
+            read = await app.receive()
+            assert len(read) > MAX_ANSWER - 64 or read == "ERR try_later", read
+
+
 async def check_low_memory():
     for is_restart in [False, True]:
         relay = start_relay(STET_MEMORY="64M", DATA="low-memory")
@@ -245,6 +264,8 @@ async def check_low_memory():
             if not is_restart:
                 await fill_memory(apps[0])
 
+            await check_known_callers(apps)
+            await check_slow_apps(apps + await open_all_apps())
             await check_known_callers(apps)
             for worker in workers:
                 worker.stop()
