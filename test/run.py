@@ -13,7 +13,7 @@ import time
 
 PROGRAM, PORT = os.environ["PROGRAM"], int(os.environ["PORT"])
 COMMAND = [PROGRAM, "--listen", f"127.0.0.1:{PORT}"]
-MAX_REQUEST, MAX_ANSWER = 64 << 10, 1 << 20
+MAX_REQUEST, MAX_SMALL_ANSWER, MAX_ANSWER = 64 << 10, 64 << 10, 1 << 20
 LAGS = {"main": 0, "east": 0.02, "west": 0.5}  # in seconds
 
 
@@ -97,7 +97,7 @@ class Worker:
         self.name, self.jobs = name, 0
 
     def position(self):
-        return int((time.monotonic() + 1 - LAGS[self.name]) * 1e6)
+        return int((time.monotonic() + 1 - LAGS.get(self.name, 0)) * 1e6)
 
     async def join(self):
         self.connection = await Connection.open(f"WORKER {token(self.name)} {self.position()}")
@@ -200,7 +200,8 @@ async def fill_memory(app):
 
     Memory use wavers near the limit, so one refusal needn't be followed by another.
     """
-    for number in range(2_000):
+    refusals = 0
+    for number in range(4_000):
         requests = [
             f"WRITE {long_name(number)} {MOST_TABLES} q",
             f"WRITE {long_name(0)} {long_name(0)},new-{number} q",
@@ -209,7 +210,8 @@ async def fill_memory(app):
         replies = [await app.ask(request) for request in requests]
         assert all(reply.startswith("OK ") or reply == "ERR full" for reply in replies), replies
         assert number > 100 or "ERR full" not in replies
-        if replies == ["ERR full"] * 3:
+        refusals = refusals + 1 if replies == ["ERR full"] * 3 else 0
+        if refusals == 100:
             return
     raise AssertionError("memory never ran short")
 
@@ -272,6 +274,56 @@ async def check_low_memory():
         finally:
             relay.kill()
             relay.wait()
+
+
+async def wait_until_stalled(workers):
+    jobs = None
+    while jobs != (jobs := sum(worker.jobs for worker in workers)):
+        await asyncio.sleep(0.3)
+
+
+async def check_any_results(seed):
+    """With the marks full, a large result may fail its own request, and nothing else ever fails."""
+    draw = random.Random(seed)
+    copies, memory = [(0, "64M"), (2, "192M"), (6, "64M")][seed % 3]
+    names = ["main"] + [f"copy-{number}" for number in range(copies)]
+
+    async def run_app(number, app):
+        sizes = [100, MAX_SMALL_ANSWER, draw.randrange(100, MAX_ANSWER)] + [MAX_ANSWER] * 12
+        requests = [(draw.choice(["READ", "WRITE"]), draw.choice(sizes)) for _ in range(12)]
+        app.writer.transport.pause_reading()
+        for verb, size in requests:
+            app.send(f"{verb} {long_name(number)} {long_name(0)} fill {size}")
+        if number > 0:
+            await wait_until_stalled(workers)
+
+        app.writer.transport.resume_reading()
+        for verb, size in requests:
+            reply = await app.receive()
+            is_whole = reply.startswith("OK ") and len(reply) > size - 64
+            refusal = "ERR try_later" if verb == "READ" else "ERR unknown"
+            assert is_whole or (size > MAX_SMALL_ANSWER and reply == refusal), reply[:64]
+
+    relay = start_relay(names, STET_MEMORY=memory, DATA=f"results-{seed}")
+    try:
+        workers = [await Worker(name).join() for name in names]
+        apps = await open_all_apps()
+        await fill_memory(apps[0])
+        await asyncio.gather(*(run_app(number, app) for number, app in enumerate(apps)))
+
+        admin = await Connection.open(f"ADMIN {token('admin')}")
+        assert await admin.ask("STATUS") == f"OK {len(names)}"
+        for _ in names:
+            assert " serving " in await admin.receive()
+
+        # The room comes back once the results have been read.
+        read = await apps[0].ask(f"READ {long_name(0)} {long_name(0)} fill {MAX_ANSWER}")
+        assert len(read) > MAX_ANSWER - 64, read
+        for worker in workers:
+            worker.stop()
+    finally:
+        relay.kill()
+        relay.wait()
 
 
 async def check_full_pool():
@@ -349,6 +401,8 @@ async def check_load_and_restart():
 async def main():
     await check_load_and_restart()
     await check_low_memory()
+    for seed in range(3):
+        await check_any_results(seed)
     await check_full_pool()
     check_no_room_for_apps()
     for seed in range(8):
