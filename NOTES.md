@@ -50,6 +50,8 @@
 - A preview counts every read that was routed, even one that then failed, but not one that got
   `busy` or `full` first. Reads are counted by the second, so one may drop out after 59 seconds.
 - When memory is within 16 MiB of 70% full, a request for a new caller or table gets `full`, and the
-  others carry on. That room is for the results that are under way.
+  others carry on. Results that are under way count too, until their apps have taken them.
+- When it's within 6 MiB, a worker's line of over 64 KiB fails its own request: a read with
+  `try_later`, and a write with `unknown`. The worker stays connected.
 - A line that's malformed or too long ends its connection, and so do ten idle minutes.
 - After SIGTERM, new requests get `try_later`, and those under way have two seconds to finish.

@@ -22,9 +22,9 @@ Marks and pauses are saved in the folder that `DATA` names, or ./data. There's n
 relay on a private network.
 
 Marks are kept in memory too. `STET_MEMORY` sets the limit, which should be at least `64M`. New marks
-stop 16 MiB short of 70% of it, which leaves room for the results that are under way. If those take
-more at once, connections may be ended, even a worker's. With 80 MB and no room for new marks, that
-has happened with 16 results of 1 MiB.
+stop 16 MiB short of 70% of it, which leaves room for about eight of the largest results at once. A
+result of over 64 KiB that doesn't fit fails its own request. Don't lower the limit once the marks
+have grown: if they take three quarters of it, the relay starts, but can't serve.
 
 There's room for one connection for each 4 MB, as far as the limit on open files allows. One is kept
 for each worker and two are spare, so that an administrator can get in. Apps may have the rest, which
@@ -152,4 +152,5 @@ The rest is only tested, on a simulated network and disk, against plain models, 
 That includes the rest of parsing, sign-in, matching answers to requests, waking a request that
 waits, the length of waits and their defaults, sharing the load, and surviving crashes and a full
 disk. test/run.py fills a relay that has 64 MB, and checks that six known callers at a time carry on
-with the largest requests and results, before and after a restart.
+with the largest requests and results, before and after a restart. It also checks that apps can't
+crowd out the workers, by taking every connection or by leaving their results unread.

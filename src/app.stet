@@ -1,10 +1,11 @@
 // An app's connection. It carries one request at a time, for any of the app's callers.
 import server/listener
 import ./config { Timing }
+import ./memory
 import ./protocol
 import ./refusal { Refusal }
 import ./relay
-import ./switchboard { Request }
+import ./switchboard { Answer, Request }
 
 const max_line_size = 64 << 10
 
@@ -15,14 +16,32 @@ pub fn serve(edit connection: listener.Connection, timing: Timing) {
     line = connection.read_line(max_line_size)
     request = protocol.parse_request(line) else fail Refusal.bad
     connection.flush()  // An earlier reply mustn't wait for this request.
-    connection.send(respond(request, timing) catch refusal { refusal.line().into_bytes() })
+    answer = run(request, timing) catch refusal {
+      connection.send(refusal.line())
+      continue
+    }
+
+    send_answer(edit connection, answer)
   }
 }
 
-fn respond(request: Request, timing: Timing) -> List<u8> {
+fn run(request: Request, timing: Timing) -> Answer {
   if listener.is_stopping() { fail Refusal.try_later }
-  protocol.answer_line(match request.kind {
+  match request.kind {
     :read => relay.run_read(request, timing)
     :write => relay.run_write(request, timing)
-  })
+  }
+}
+
+// A large result is sent from where it is, so that it counts as under way until the app has it.
+fn send_answer(edit connection: listener.Connection, answer: Answer) {
+  prefix = protocol.answer_prefix(answer)
+  if answer.body.size <= memory.max_small_result_size {
+    return connection.send(concat([prefix, answer.body.value, "\n"]))
+  }
+
+  connection.send(prefix)
+  connection.flush()
+  connection.send(answer.body.value)
+  connection.send("\n")
 }

@@ -1,4 +1,5 @@
 // These tests run the real main on a simulated network, disk and clock.
+import runtime
 import tasks
 import server/scenarios {
   checkpoint, kill, power_loss, send_sigterm, set_disk_fault, start, stored_rows, wait, write_bytes,
@@ -955,6 +956,20 @@ test "a result that's too large fails only its own request" {
     expect receive("app") == refusal
 
     // The write has happened, so no copy is trusted to have it.
+    expect_read("ann orders", worker, needs: 0, at: 101)
+  })
+}
+
+test "when memory is short, a large result fails only its own request" {
+  with_cluster(() => {
+    (verb, refusal) = each(("READ", "ERR try_later"), ("WRITE", "ERR unknown"))
+    (worker, id) = begin_request("app", verb, "orders")
+    runtime.simulate_memory_shortage(true)
+    _ = write_bytes(worker, "ANSWER {id} 80 {"x".repeat(64 << 10)}\n", 1s)
+    expect receive("app") == refusal
+    expect ask("app", "READ bo orders q") == "ERR full"
+
+    runtime.simulate_memory_shortage(false)
     expect_read("ann orders", worker, needs: 0, at: 101)
   })
 }

@@ -84,6 +84,5 @@ pub fn job_line(job: Job) -> List<u8> {
   concat(["{verb_for(job.kind)} {job.id} {job.position} ", job.query.value, "\n"])
 }
 
-pub fn answer_line(answer: Answer) -> List<u8> {
-  concat(["OK {answer.worker} {answer.position} ", answer.body.value, "\n"])
-}
+// What comes before the result in a reply.
+pub fn answer_prefix(answer: Answer) -> Text { "OK {answer.worker} {answer.position} " }

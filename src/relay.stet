@@ -1,11 +1,11 @@
 // Carries one request from its caller to a worker and back. This is the part that waits.
 import shared_state
 import tasks
-import server/config as server_config
 import server/rules
 import server/saved_state
 import ./config { Timing }
 import ./marks { Marks }
+import ./memory
 import ./names { main_worker, RequestId }
 import ./refusal { Refusal }
 import ./state { database, State }
@@ -18,10 +18,6 @@ fn close(id: RequestId) {
   shared_state.change(Board, (board, tx) => board.close(edit tx, id))
 }
 
-// Marks are never freed, so they have to leave room for the results that are under way. The largest
-// takes over 3 MiB to read, and a worker's connection is ended if that doesn't fit.
-const memory_for_results = 16 << 20
-
 fn open(request: Request) -> Ticket {
   // Only a request that needs a new mark is refused.
   claim if fails {
@@ -31,7 +27,7 @@ fn open(request: Request) -> Ticket {
   }
 
   // New marks stop while there's still memory to serve the callers that the relay knows.
-  if not server_config.has_memory_for_growth(memory_for_results)
+  if not memory.has_room_for_marks()
       and not database.state().marks.has_all(request.caller, request.tables) {
     fail Refusal.full
   }
@@ -61,7 +57,7 @@ pub fn run_read(request: Request, timing: Timing) -> Answer {
 
         Log.line("worker {answer.worker} answered from {answer.position}, which is too early")
       }
-      :too_large => fail Refusal.too_large
+      :dropped(refusal) => fail refusal
       :lost => {}
     }
 

@@ -5,6 +5,7 @@ import tasks
 import ./forecast { History }
 import ./marks { Need, Source }
 import ./names { Caller, main_worker, Position, RequestId, TableName, WorkerName }
+import ./refusal { Refusal }
 import ./routing { Candidate, Route }
 import ./state { State }
 import ./turns { Turns }
@@ -31,9 +32,12 @@ pub fn Answer.source(self) -> Source {
   Source { position: @position, is_main: @worker == main_worker }
 }
 
+// A worker's result, or why the relay couldn't keep it.
+pub type Body = kept(Payload) | dropped(Refusal)
+
 // How one attempt at a request ended. It's lost if its worker left, or was paused before it was
 // sent.
-pub type Outcome = answered(Answer) | too_large | lost
+pub type Outcome = answered(Answer) | dropped(Refusal) | lost
 
 type Stage =
   | waiting
@@ -371,14 +375,14 @@ fn Switchboard.lose_attempts(edit self, edit tx: Tx, ids: [RequestId]) {
   for id in ids { @end_attempt(edit tx, id, :lost) }
 }
 
-// `body` is none if it was too large to read. Returns false if the worker doesn't owe this answer.
+// Returns false if the worker doesn't owe this answer.
 pub fn Switchboard.answer(
   edit self,
   edit tx: Tx,
   name: WorkerName,
   id: RequestId,
   position: Position,
-  body: Payload?,
+  body: Body,
 ) -> Bool {
   // An answer can only raise its worker's position, and one that isn't owed changes nothing.
   claim result == (old self).workers.at(name).unanswered.has(id)
@@ -394,8 +398,12 @@ pub fn Switchboard.answer(
   // An answer may come from a snapshot that's older than the worker's last report.
   @report(edit tx, name, max(position, @workers.at(name).position))
 
-  answer = body.map(bytes => Answer { worker: name, position, body: bytes })
-  @end_attempt(edit tx, id, if answer is some(whole) { :answered(whole) } else { :too_large })
+  outcome: Outcome = match body {
+    :kept(bytes) => :answered(Answer { worker: name, position, body: bytes })
+    :dropped(refusal) => :dropped(refusal)
+  }
+
+  @end_attempt(edit tx, id, outcome)
   true
 }
 

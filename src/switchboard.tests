@@ -12,12 +12,12 @@ test "an answer counts only from the worker that owes it, and only once" {
   var tx = Tx.for_test(), board = board_with(edit tx, ["main", "east"])
   id = board.open_read("ann")
   expect board.dispatch_read(edit tx, State(), id, true, Clock.monotonic()) == :to_copy("east")
-  expect not board.answer(edit tx, "east", id, 12, none)
+  expect not board.answer(edit tx, "east", id, 12, :dropped(:too_large))
 
   expect board.take_job(edit tx, State(), "east")?.id == id
-  expect not board.answer(edit tx, "main", id, 12, none)
-  expect board.answer(edit tx, "east", id, 12, Frozen.of([]))
-  expect not board.answer(edit tx, "east", id, 12, none)
+  expect not board.answer(edit tx, "main", id, 12, :dropped(:too_large))
+  expect board.answer(edit tx, "east", id, 12, :kept(Frozen.of([])))
+  expect not board.answer(edit tx, "east", id, 12, :dropped(:too_large))
   expect board.outcome(id) is some(:answered(Answer { worker: "east", position: 12, .. }))
   expect board.position("east") == 12
 }
@@ -45,7 +45,7 @@ test "a read that's closed at any stage leaves nothing behind" {
   if stage >= 2 { _ = board.take_job(edit tx, State(), "east") }
 
   for _ in 0..2 { board.close(edit tx, id) }
-  expect board.answer(edit tx, "east", id, 10, none) == (stage == 2)
+  expect board.answer(edit tx, "east", id, 10, :dropped(:too_large)) == (stage == 2)
   expect board.entries.is_empty() and board.turns.is_empty() and board.load("east") == 0
 }
 
@@ -144,7 +144,7 @@ fn Trial.answer(edit self, edit tx: Tx, from: Database, pick: Int) {
   jobs = @owed.filter(job => job.to == from)
   if jobs.is_empty() { return }
   job = jobs[pick % jobs.size]
-  expect @board.answer(edit tx, from.worker(), job.id, 10, Frozen.of([]))
+  expect @board.answer(edit tx, from.worker(), job.id, 10, :kept(Frozen.of([])))
   @owed.retain(other => other != job)
 }
 

@@ -5,11 +5,12 @@ import tasks
 import server/listener
 import server/saved_state
 import ./config { Config }
+import ./memory
 import ./names { Position, RequestId, WorkerName }
 import ./protocol
 import ./refusal { Refusal }
 import ./state { database, State }
-import ./switchboard { Board, Job, Payload }
+import ./switchboard { Board, Body, Job }
 
 const max_line_size = 1 << 20
 const max_answer_prefix_size = 64  // enough for ANSWER, an id and a position
@@ -80,7 +81,13 @@ fn read_messages(edit connection: listener.Connection, name: WorkerName) {
   loop {
     connection.mark_idle()
     line = connection.read_line(max_line_size) catch :too_long {
-      skip_large_answer(edit connection, name)
+      drop_result(name, connection.buffered(), :too_large)
+      connection.skip_line()
+      continue
+    }
+
+    if not memory.has_room_for_result(line.size) {
+      drop_result(name, line, :try_later)
       continue
     }
 
@@ -88,21 +95,20 @@ fn read_messages(edit connection: listener.Connection, name: WorkerName) {
     match message {
       :at(position) =>
         shared_state.change(Board, (board, tx) => board.report(edit tx, name, position))
-      :answer(id, position, body) => pass_on_answer(name, id, position, body)
+      :answer(id, position, body) => pass_on_answer(name, id, position, :kept(body))
     }
   }
 }
 
 // Only that one request fails. If the worker were dropped, the read would move on to the next, and
 // have them all dropped in turn.
-fn skip_large_answer(edit connection: listener.Connection, name: WorkerName) {
-  start = connection.buffered().first_items(max_answer_prefix_size)
+fn drop_result(name: WorkerName, line: [u8], refusal: Refusal) {
+  start = line.first_items(max_answer_prefix_size)
   some(:answer(id, position, _)) = protocol.parse_worker_message(start) else fail Refusal.too_long
-  connection.skip_line()
-  pass_on_answer(name, id, position, none)
+  pass_on_answer(name, id, position, :dropped(refusal))
 }
 
-fn pass_on_answer(name: WorkerName, id: RequestId, position: Position, body: Payload?) {
+fn pass_on_answer(name: WorkerName, id: RequestId, position: Position, body: Body) {
   was_owed =
     shared_state.change(Board, (board, tx) => board.answer(edit tx, name, id, position, body))
   if not was_owed { fail Refusal.bad }

@@ -1,0 +1,20 @@
+// Shares out the memory below 70% of the limit. Marks stop growing first, and then large results
+// are dropped, so that there's always room to read a worker's next line.
+import server/config as server_config
+
+// A result of up to this size is never dropped, since even one on every connection takes little.
+pub const max_small_result_size = 64 << 10
+
+// A worker's connection is ended if there's no room to read its line, which may take 4 MiB.
+const for_reading = 6 << 20
+const for_results = 10 << 20
+
+// Marks are never freed, so they have to leave room for the results that are under way.
+pub fn has_room_for_marks() -> Bool {
+  server_config.has_memory_for_growth(for_reading + for_results)
+}
+
+// This only sees the results that are under way while they're Frozen, so don't copy a large one.
+pub fn has_room_for_result(size: Size) -> Bool {
+  size <= max_small_result_size or server_config.has_memory_for_growth(for_reading + size)
+}
