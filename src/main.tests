@@ -420,6 +420,26 @@ test "a request waits for its caller's earlier one, wherever they list the table
   })
 }
 
+test "a write to two tables isn't kept waiting by later reads that take turns at them" {
+  with_cluster(() => {
+    (_, orders_id) = begin_request("app", "READ", "orders")
+    (_, users_id) = begin_request("other", "READ", "users")
+    sign_in_app("both")
+    tell("both", "WRITE ann orders,users w")
+
+    tell("east", "ANSWER {orders_id} 80 rows")
+    expect receive("app") == "OK east 80 rows"
+    tell("app", "READ ann orders later")
+    expect receive("east") == ""
+
+    tell("east", "ANSWER {users_id} 80 rows")
+    tell("east", "AT 101")
+    serve("main", "WRITE 80 w", 101)
+    expect receive("both") == "OK main 101 rows"
+    serve("east", "READ 101 later", 101)
+  })
+}
+
 test "a read keeps its tables until what it saw is on disk" {
   with_cluster(() => {
     (_, id) = begin_request("app", "READ", "orders")
