@@ -190,3 +190,86 @@ test "no job is sent twice, late or out of turn, and no request is forgotten" (s
   expect trial.open.is_empty()
   expect trial.board.entries.is_empty() and trial.board.turns.is_empty()
 }
+
+// ## Nobody waits for ever
+
+table Span | tables: Str {
+  a        | "a"
+  b        | "b"
+  c        | "c"
+  ab       | "a,b"
+  bc       | "b,c"
+  abc      | "a,b,c"
+}
+
+fn Span.overlaps(self, other: Span) -> Bool {
+  @tables.split(',').any(name => other.tables.contains(name))
+}
+
+data Ask { kind: Kind, span: Span }
+type Asks = List<Ask> where it.size <= 6
+
+// One caller's requests, each of which starts as soon as it may.
+data Traffic {
+  board: Switchboard = Switchboard { next_id: 1 },
+  waiting: List<(RequestId, Ask)> = [],
+  running: List<(RequestId, Ask)> = [],
+}
+
+fn Traffic.start_all(edit self) {
+  // The latest go first, since nothing says which task is woken first.
+  while @waiting.find_last_where(((id, _)) => @board.is_turn_of(id)) is some(index) {
+    request = @waiting.remove(index)
+    @board.take_turn(request.0)
+    @running.push(request)
+  }
+}
+
+fn Traffic.open(edit self, ask: Ask) {
+  tables = ask.span.tables.split(',').filter_map(name => TableName.of(name))
+  id = @board.open(Request { kind: ask.kind, caller: "ann", tables, query: Frozen.of([]) })
+  @waiting.push((id, ask))
+  @start_all()
+}
+
+fn Traffic.finish(edit self, index: Size) -> Ask {
+  var tx = Tx.for_test()
+  (id, ask) = @running.remove(index)
+  @board.close(edit tx, id)
+  @start_all()
+  ask
+}
+
+// Each connection repeats its request. Whichever has run the longest finishes next.
+test "every request gets its turn, however many more keep coming" (connections: Asks) {
+  var traffic = Traffic {}
+  for ask in connections { traffic.open(ask) }
+
+  for _ in 0..3 {
+    waiting = traffic.waiting.map(request => request.0)
+    for _ in 0..connections.size * connections.size {
+      ask = traffic.finish(0)
+      traffic.open(ask)
+    }
+
+    expect not traffic.waiting.any(request => waiting.has(request.0))
+  }
+}
+
+// A number picks a request that finishes. At the end, the writes that are running get stuck.
+test "a write that's stuck holds up no read of other tables" (steps: List<(Ask, u8?)>) {
+  var traffic = Traffic {}
+  for (ask, pick) in steps {
+    traffic.open(ask)
+    if pick is some(number) { _ = traffic.finish(number % traffic.running.size) }
+  }
+
+  stuck = traffic.running.filter(((_, ask)) => ask.kind is :write)
+  while traffic.running.find_where(request => not stuck.has(request)) is some(index) {
+    _ = traffic.finish(index)
+  }
+
+  for (_, ask) in traffic.waiting {
+    expect ask.kind is :write or stuck.any(((_, write)) => write.span.overlaps(ask.span))
+  }
+}
