@@ -25,6 +25,8 @@
   names are compared exactly, and tables' names without regard to case.
 - One caller's requests run one at a time on each table, across all connections. One that waits for
   its turn longer than `--timeout` gets `busy`.
+- Later requests may pass one that's waiting, until the earlier ones on its tables have ended. From
+  then on, only reads may pass it, and only while it waits for a write or for a copy.
 - An answer that moves a mark is shown only once the mark is on disk. All saves share one journal, so
   a slow disk slows both reads and writes. If the save fails, a read gets `storage`, but a write
   that has been answered is still confirmed.

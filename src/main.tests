@@ -427,12 +427,18 @@ test "a write to two tables isn't kept waiting by later reads that take turns at
     sign_in_app("both")
     tell("both", "WRITE ann orders,users w")
 
+    // One read passes, while the write still has an earlier one to wait for.
     tell("east", "ANSWER {orders_id} 80 rows")
     expect receive("app") == "OK east 80 rows"
-    tell("app", "READ ann orders later")
-    expect receive("east") == ""
+    tell("app", "READ ann orders passes")
+    passing_id = expect_job("east", "READ 80 passes")
 
     tell("east", "ANSWER {users_id} 80 rows")
+    expect receive("other") == "OK east 80 rows"
+    tell("other", "READ ann users later")
+    expect receive("east") == ""
+
+    tell("east", "ANSWER {passing_id} 80 rows")
     tell("east", "AT 101")
     serve("main", "WRITE 80 w", 101)
     expect receive("both") == "OK main 101 rows"
@@ -452,6 +458,23 @@ test "a read keeps its tables until what it saw is on disk" {
     expect receive("app") == "OK east 90 rows"
     serve("east", "READ 90 q", 90)
     expect receive("other") == "OK east 90 rows"
+  })
+}
+
+test "a read that waits for a copy lets reads of its other tables pass, until its wait is over" {
+  with_cluster(() => {
+    expect_write("ann orders", needs: 0, at: 101)
+    sign_in_app("both")
+    tell("both", "READ ann orders,users,stock both")
+    (_, id) = begin_request("other", "READ", "users")
+
+    wait(1s)
+    tell("app", "READ ann stock later")
+    expect receive("east") == "" and receive("main") == ""
+
+    tell("east", "ANSWER {id} 80 rows")
+    serve("main", "READ 101 both", 101)
+    expect receive("both") == "OK main 101 rows"
   })
 }
 

@@ -85,6 +85,7 @@ fn dispatch_read(id: RequestId, request: Request, stop_waiting_at: MonotonicTime
     }
 
     if tasks.is_canceled() { fail Refusal.unavailable }
+    shared_state.change(Board, (board, tx) => board.retry(edit tx, id))
   }
 }
 

@@ -166,7 +166,7 @@ pub fn Switchboard.open(edit self, take request: Request) -> RequestId {
 
   id = @next_id
   @next_id += 1
-  @turns.get_or_insert(request.caller, Turns()).join(id, request.tables)
+  @turns.get_or_insert(request.caller, Turns()).join(id, request.kind is :write, request.tables)
   @entries.put(id, Entry { request })
   id
 }
@@ -233,12 +233,22 @@ pub fn Switchboard.dispatch_read(
   name = match route {
     :to_copy(name) => name
     :to_main => main_worker
-    :wait | :nowhere => return route
+    :wait => {
+      @wait_for_copy(edit tx, id)
+      return route
+    }
+    :nowhere => return route
   }
 
   @take_turn(id)
   @assign(edit tx, id, name)
   route
+}
+
+fn Switchboard.wait_for_copy(edit self, edit tx: Tx, id: RequestId) {
+  caller = @entries.at(id).request.caller
+  @turns.at_to_edit(caller).wait_for_copy(id)
+  tx.wake_all(turn_ended.derive_from_text(caller))
 }
 
 fn Switchboard.count_read(edit self, saved: State, id: RequestId, now: MonotonicTime) {
@@ -282,7 +292,7 @@ pub fn Switchboard.outcome(self, id: RequestId) -> Outcome? {
   if @entries.at(id).stage is :ended(outcome) { outcome } else { none }
 }
 
-// Puts a read back in line after an attempt has ended.
+// Puts a read back in line after an attempt, or a wait for a copy, has ended.
 pub fn Switchboard.retry(edit self, edit tx: Tx, id: RequestId) {
   edit entry = @entries.at_to_edit(id)
   entry.stage = :waiting

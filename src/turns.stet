@@ -4,7 +4,22 @@ import ./names { RequestId, TableName }
 
 // A request holds its tables only while it's running. If one that's waiting did, a read of `orders`
 // and `users` that waited for a write to `orders` would hold up reads of `users`.
-data Place { id: RequestId, tables: Frozen<Set<TableName>>, is_running: Bool = false }
+type Stage = in_line | waiting_for_copy | running
+
+data Place {
+  id: RequestId,
+  is_write: Bool,
+  tables: Frozen<Set<TableName>>,
+  stage: Stage = :in_line,
+}
+
+fn Place.is_running(self) -> Bool { @stage is :running }
+
+fn Place.overlaps(self, other: Place) -> Bool {
+  claim result == share_a_table(self, other)
+
+  @tables.has_any(other.tables)
+}
 
 spec fn share_a_table(first: Place, second: Place) -> Bool {
   any name in first.tables.value { second.tables.has(name) }
@@ -14,7 +29,7 @@ spec fn share_a_table(first: Place, second: Place) -> Bool {
 pub type Turns { places: List<Place> = [] }
   // No two requests run on the same table at once.
   claim every i in 0..@places.size, j in 0..@places.size {
-    if i != j and @places[i].is_running and @places[j].is_running {
+    if i != j and @places[i].is_running() and @places[j].is_running() {
       not share_a_table(@places[i], @places[j])
     }
   }
@@ -31,7 +46,7 @@ pub spec fn Turns.ends_with(self, id: RequestId, tables: [TableName]) -> Bool {
 }
 
 pub spec fn Turns.is_running(self, id: RequestId) -> Bool {
-  any place in @places { place.id == id and place.is_running }
+  any place in @places { place.id == id and place.is_running() }
 }
 
 spec fn Turns.others_still_run(self, before: Turns, id: RequestId) -> Bool {
@@ -40,35 +55,49 @@ spec fn Turns.others_still_run(self, before: Turns, id: RequestId) -> Bool {
   }
 }
 
-pub fn Turns.join(edit self, id: RequestId, tables: [TableName]) {
+pub fn Turns.join(edit self, id: RequestId, is_write: Bool, tables: [TableName]) {
   claim @ends_with(id, tables)
   claim identical(@places[..@places.size - 1], old @places[..])
 
-  @places.push(Place { id, tables: Frozen.of(Set.of(tables)) })
+  @places.push(Place { id, is_write, tables: Frozen.of(Set.of(tables)) })
 }
 
 fn Turns.index_of(self, id: RequestId) -> Size {
   @places.find_where(place => place.id == id) else panic("the request has joined")
 }
 
-// Besides those that are running, a request stays behind any earlier one whose tables are all among
-// its own. That keeps a busy caller's requests in order, and whatever holds up the earlier one
-// would hold up this one anyway.
+// Whether a request that's waiting keeps a later one off its tables. It does once it's first in
+// line for all of them, or else it might never find them free at the same time. But a read may
+// still pass while it waits for a write or for a copy, since those may be about other tables.
+fn Turns.goes_before(self, index: Size, later: Place) -> Bool {
+  require index < @places.size
+
+  place = @places[index]
+  if @places[..index].any(earlier => earlier.overlaps(place)) { return false }
+  if later.is_write { return true }
+  place.stage is not :waiting_for_copy
+    and not @places.any(other => other.is_write and other.is_running() and other.overlaps(place))
+}
+
 fn Turns.is_held_up(self, index: Size) -> Bool {
   require index < @places.size
 
   // A request is never held up by one that's about other tables.
   claim if result {
-    any i in 0..@places.size {
-      i != index and (@places[i].tables.is_empty() or share_a_table(@places[i], @places[index]))
-    }
+    any i in 0..@places.size { i != index and share_a_table(@places[i], @places[index]) }
   }
 
-  tables = @places[index].tables
+  claim result or every i in 0..@places.size {
+    i == index or not @places[i].is_running() or not share_a_table(@places[i], @places[index])
+  }
+
+  place = @places[index]
   for i, other in @places {
-    if i == index { continue }
-    if other.is_running and tables.has_any(other.tables) { return true }
-    if i < index and tables.has_all(other.tables) { return true }
+    if i != index and other.is_running() and other.overlaps(place) { return true }
+  }
+
+  for i in 0..index {
+    if @places[i].overlaps(place) and @goes_before(i, place) { return true }
   }
 
   false
@@ -81,7 +110,15 @@ pub fn Turns.start(edit self, id: RequestId) {
 
   index = @index_of(id)
   if @is_held_up(index) { panic("a request starts only in its turn") }
-  @places[index].is_running = true
+  @places[index].stage = :running
+}
+
+// A read has had its turn, and has found no copy that's fresh enough. `stop` ends this.
+pub fn Turns.wait_for_copy(edit self, id: RequestId) {
+  claim @others_still_run(old self, id)
+
+  index = @index_of(id)
+  @places[index].stage = :waiting_for_copy
 }
 
 // The request keeps its place, so that it can be tried again.
@@ -89,7 +126,7 @@ pub fn Turns.stop(edit self, id: RequestId) {
   claim @others_still_run(old self, id)
 
   index = @index_of(id)
-  @places[index].is_running = false
+  @places[index].stage = :in_line
 }
 
 pub fn Turns.leave(edit self, id: RequestId) {

@@ -1,6 +1,6 @@
 test "requests for the same table run one at a time, in order" {
   var turns = Turns()
-  for id in 1..=3 { turns.join(id, ["orders"]) }
+  for id in 1..=3 { turns.join(id, is_write: false, tables: ["orders"]) }
   expect turns.may_start(1) and not turns.may_start(2)
 
   turns.start(1)
@@ -13,10 +13,10 @@ test "requests for the same table run one at a time, in order" {
 
 test "a request that's waiting for one table doesn't hold up another" {
   var turns = Turns()
-  turns.join(1, ["orders"])
+  turns.join(1, is_write: true, tables: ["orders"])
   turns.start(1)
-  turns.join(2, ["orders", "users"])
-  turns.join(3, ["users"])
+  turns.join(2, is_write: false, tables: ["orders", "users"])
+  turns.join(3, is_write: false, tables: ["users"])
   expect not turns.may_start(2) and turns.may_start(3)
 
   turns.start(3)
