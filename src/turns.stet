@@ -87,6 +87,7 @@ fn Turns.is_held_up(self, index: Size) -> Bool {
     any i in 0..@places.size { i != index and share_a_table(@places[i], @places[index]) }
   }
 
+  // It always waits for one that's running on any of its tables.
   claim result or every i in 0..@places.size {
     i == index or not @places[i].is_running() or not share_a_table(@places[i], @places[index])
   }

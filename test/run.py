@@ -398,15 +398,19 @@ async def check_load_and_restart():
         relay.kill()
 
 
-async def main():
-    await check_load_and_restart()
-    await check_low_memory()
+def run(check):
+    asyncio.run(asyncio.wait_for(check, 100))
+
+
+def main():
+    run(check_load_and_restart())
+    run(check_low_memory())
     for seed in range(3):
-        await check_any_results(seed)
-    await check_full_pool()
+        run(check_any_results(seed))
+    run(check_full_pool())
     check_no_room_for_apps()
     for seed in range(8):
-        await check_comings_and_goings(seed)
+        run(check_comings_and_goings(seed))
 
 
-asyncio.run(asyncio.wait_for(main(), 100))
+main()
