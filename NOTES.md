@@ -8,6 +8,21 @@
   connection carries one request at a time, so an app opens one for each that it has under way.
 - **May the relay ever forget a caller?** It never does, since "never reads the past" has no end
   date. So a caller should be a user, and not a request or a short session.
+- **Should a preview allow for the wait?** It doesn't, so it can overstate the main worker's share.
+  With copies 20 and 50 ms behind, and callers who read often, it said that pausing the first would
+  send all 200 reads to the main worker. None went there. To do better, the relay would have to
+  follow each read for `--wait` after it's routed, and note which copies catch up.
+- **May a write slow reads of other tables indirectly?** It can, in two ways. All saves share one
+  journal, so a busy disk slows any read that moves a mark. And a caller's read of `users` waits for
+  their running join of `orders` and `users`, which may be waiting for a write's lock in the
+  database. If reads ran side by side, a slower one could show its caller the past.
+- **Should the relay drop a worker that keeps reporting but never answers a job?** It doesn't. Until
+  that worker dials in again, an unanswered write keeps its tables from its caller, who gets `busy`,
+  and an unanswered read keeps a paused copy `draining`.
+- **Should a write that was never sent leave its tables in doubt?** It does, if the main worker
+  leaves while the write is being saved or is queued. That caller's reads of them then get
+  `unavailable` until the main worker is back, though a copy would do. Undoing it would take a second
+  way to end a doubt, which mustn't end an earlier write's.
 
 ## Rules that must always hold
 1. I never read a table from a point earlier than one I've already written or seen there, on any
@@ -55,5 +70,6 @@
   others carry on. Results that are under way count too, until their apps have taken them.
 - When it's within 6 MiB, a worker's line of over 64 KiB fails its own request: a read with
   `try_later`, and a write with `unknown`. The worker stays connected.
+- A line may end in CR LF, so a query or a result loses a CR that's its last byte.
 - A line that's malformed or too long ends its connection, and so do ten idle minutes.
 - After SIGTERM, new requests get `try_later`, and those under way have two seconds to finish.

@@ -18,8 +18,9 @@ real ones should be random. The worker named `main` is the main worker, and the 
     export WORKER_TOKENS=main:main-token-0123456789,east:east-token-0123456789
     tmp/main --listen 127.0.0.1:7400
 
-Marks and pauses are saved in the folder that `DATA` names, or ./data. There's no TLS, so keep the
-relay on a private network.
+Marks and pauses are saved in the folder that `DATA` names, or ./data. If that's lost, or put back to
+an earlier state, callers can read the past. So after the first run, set `DATA_THERE=1`, and the relay
+won't start without it. There's no TLS, so keep the relay on a private network.
 
 Marks are kept in memory too. `STET_MEMORY` sets the limit, which should be at least `64M`. New marks
 stop 16 MiB short of 70% of it, which leaves room for about eight of the largest results at once. A
@@ -113,7 +114,8 @@ The relay's promises rest on these:
 | `RESUME copy` | `OK serving`, or `OK offline` |
 
 In a preview, `moved` is the reads that would leave those copies. They go `to_copies` or `to_main`,
-or are `refused` if the main worker isn't connected.
+or are `refused` if the main worker isn't connected. Those last two can be far too high, since a
+preview doesn't count on a copy that would have caught up while a read waited.
 
 ## What's proved, and what's tested
 
@@ -124,10 +126,12 @@ Proved, taking the libraries' word for their tables and saves:
 - **Every table counts.** Reading a request's list of tables drops none. A read's answer is returned
   only once it's recorded for each of them, and a write is queued only once each is recorded as in
   doubt. That those records reach the disk and outlast a crash is only tested.
-- **Turns.** A request joins its caller's line for just the tables that it lists. No two in a line
-  run on the same table at once, and one is held up only by another that shares a table with it. A
-  read has its turn when it's queued for a worker, and a write takes its turn before it's saved as
-  in doubt. That each then keeps its turn until its answer is saved is only tested.
+- **Turns.** A request joins its caller's line for just the tables that it lists. It's checked at
+  every start that no two in a line run on the same table at once, and one is held up only by
+  another that shares a table with it. A read has its turn when it's queued for a worker, and a
+  write takes its turn before it's saved as in doubt. It's only tested that each gets its turn, that
+  it keeps it until its answer is saved, and that a write holds up no read of other tables by way of
+  a request that's waiting between them.
 - **Routing.** A read is routed to a copy just when there's one that's connected, isn't paused,
   hasn't been tried and has reported all of the read's marks, none of which is in doubt. An answer
   can only raise its worker's position.
@@ -140,9 +144,10 @@ Proved, taking the libraries' word for their tables and saves:
   that's given up after it was sent keeps its tables. When a worker leaves, no request in its queues
   is left waiting for it. That the queues and the requests agree at all times is only tested.
 - **Previews.** A preview makes no change to the relay's state. Its shares add up to the reads that
-  it's given, and leave none on a copy in the plan. Counting those reads is only tested.
-- **Memory.** The check for room refuses a request only if one of its tables has no mark for its
-  caller. That the others carry on is only tested.
+  it's given, and leave none on a copy in the plan. Counting those reads, and choosing who gets
+  each, is only tested.
+- **Memory.** The check that answers `full` refuses a request only if one of its tables has no mark
+  for its caller. That the others carry on, and which results are dropped, is only tested.
 
 Checked on every read: the answer is compared with the caller's marks before it's shown, and one from
 the past is asked for again elsewhere. It's proved that this check can't be skipped, and that it
