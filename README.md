@@ -10,26 +10,26 @@ and then goes to the main worker. Queries and results pass through untouched.
 
 ## Running it
 
-Build it with `stet build`, which writes tmp/main. Tokens are comma-separated `name:token` pairs, and
-real ones should be random. The worker named `main` is the main worker, and the rest are copies.
+Build it with `stet build`, which writes tmp/main. Tokens are comma-separated `name:token` pairs,
+and real ones should be random. The worker named `main` is the main worker, and the rest are copies.
 
     export APP_TOKENS=shop:app-token-0123456789
     export ADMIN_TOKENS=dba:admin-token-0123456789
     export WORKER_TOKENS=main:main-token-0123456789,east:east-token-0123456789
     tmp/main --listen 127.0.0.1:7400
 
-Marks and pauses are saved in the folder that `DATA` names, or ./data. If that's lost, or put back to
-an earlier state, callers can read the past. So after the first run, set `DATA_THERE=1`, and the relay
-won't start without it. There's no TLS, so keep the relay on a private network.
+Marks and pauses are saved in the folder that `DATA` names, or ./data. If that's lost, or put back
+to an earlier state, callers can read the past. So after the first run, set `DATA_THERE=1`, and the
+relay won't start without it. There's no TLS, so keep the relay on a private network.
 
-Marks are kept in memory too. `STET_MEMORY` sets the limit, which should be at least `64M`. New marks
-stop 16 MiB short of 70% of it, which leaves room for about eight of the largest results at once. A
-result of over 64 KiB that doesn't fit fails its own request. Don't lower the limit once the marks
-have grown: if they take three quarters of it, the relay starts, but can't serve.
+Marks are kept in memory too. `STET_MEMORY` sets the limit, which should be at least `64M`. New
+marks stop 16 MiB short of 70% of it, which leaves room for about eight of the largest results at
+once. A result of over 64 KiB that doesn't fit fails its own request. Don't lower the limit once the
+marks have grown: if they take three quarters of it, the relay starts, but can't serve.
 
 There's room for one connection for each 4 MB, as far as the limit on open files allows. One is kept
-for each worker and two are spare, so that an administrator can get in. Apps may have the rest, which
-is 11 with `64M` and three workers, and any more get `ERR try_later`.
+for each worker and two are spare, so that an administrator can get in. Apps may have the rest,
+which is 11 with `64M` and three workers, and any more get `ERR try_later`.
 
 | Option | Default | How long |
 |-|-|-|
@@ -37,9 +37,9 @@ is 11 with `64M` and three workers, and any more get `ERR try_later`.
 | `--timeout` | 30s | a request waits for its turn, and then for its worker's answer |
 | `--silence` | 10s | a worker may say nothing before it's dropped |
 
-Here are four connections, with `>` for a line to the relay. Ann writes an order. Her read of `users`
-still uses the copy, but her read of `orders` goes to the main worker. Job ids will differ. To type
-this by hand, add `--silence 1h --timeout 1h`.
+Here are four connections, with `>` for a line to the relay. Ann writes an order. Her read of
+`users` still uses the copy, but her read of `orders` goes to the main worker. Job ids will differ.
+To type this by hand, add `--silence 1h --timeout 1h`.
 
     main  > WORKER main-token-0123456789 100
     main  < OK
@@ -149,9 +149,9 @@ Proved, taking the libraries' word for their tables and saves:
 - **Memory.** The check that answers `full` refuses a request only if one of its tables has no mark
   for its caller. That the others carry on, and which results are dropped, is only tested.
 
-Checked on every read: the answer is compared with the caller's marks before it's shown, and one from
-the past is asked for again elsewhere. It's proved that this check can't be skipped, and that it
-passes an answer just if it would do for every table in the request.
+Checked on every read: the answer is compared with the caller's marks before it's shown, and one
+from the past is asked for again elsewhere. It's proved that this check can't be skipped, and that
+it passes an answer just if it would do for every table in the request.
 
 The rest is only tested, on a simulated network and disk, against plain models, and on real sockets.
 That includes the rest of parsing, sign-in, matching answers to requests, waking a request that
@@ -159,3 +159,4 @@ waits, the length of waits and their defaults, sharing the load, and surviving c
 disk. test/run.py fills a relay that has 64 MB, and checks that six known callers at a time carry on
 with the largest requests and results, before and after a restart. It also checks that apps can't
 crowd out the workers, by taking every connection or by leaving their results unread.
+slow/large_memory.py repeats that last check with 192 MB.

@@ -282,10 +282,9 @@ async def wait_until_stalled(workers):
         await asyncio.sleep(0.3)
 
 
-async def check_any_results(seed):
+async def check_any_results(seed, copies, memory):
     """With the marks full, a large result may fail its own request, and nothing else ever fails."""
     draw = random.Random(seed)
-    copies, memory = [(0, "64M"), (2, "192M"), (6, "64M")][seed % 3]
     names = ["main"] + [f"copy-{number}" for number in range(copies)]
 
     async def run_app(number, app):
@@ -405,12 +404,13 @@ def run(check):
 def main():
     run(check_load_and_restart())
     run(check_low_memory())
-    for seed in range(3):
-        run(check_any_results(seed))
+    run(check_any_results(seed=0, copies=0, memory="64M"))
+    run(check_any_results(seed=2, copies=6, memory="64M"))
     run(check_full_pool())
     check_no_room_for_apps()
     for seed in range(8):
         run(check_comings_and_goings(seed))
 
 
-main()
+if __name__ == "__main__":
+    main()
