@@ -1,28 +1,10 @@
 # Notes
 
 ## Open questions
-- **Is a table "seen" at the worker's position, even if that table hasn't changed lately?** The
-  relay says yes, since it can't tell which tables the log's entries touch. So a read that joins
-  `orders` and `users` moves the caller forward in both.
-- **Does a write hold up a read that is sent behind it on the same connection?** It does. A
-  connection carries one request at a time, so an app opens one for each that it has under way.
-- **May the relay ever forget a caller?** It never does, since "never reads the past" has no end
-  date. So a caller should be a user, and not a request or a short session.
 - **Should a preview allow for the wait?** It doesn't, so it can overstate the main worker's share.
   With copies 20 and 50 ms behind, and callers who read often, it said that pausing the first would
   send all 200 reads to the main worker. None went there. To do better, the relay would have to
   follow each read for `--wait` after it's routed, and note which copies catch up.
-- **May a write slow reads of other tables indirectly?** It can, in two ways. All saves share one
-  journal, so a busy disk slows any read that moves a mark. And a caller's read of `users` waits for
-  their running join of `orders` and `users`, which may be waiting for a write's lock in the
-  database. If reads ran side by side, a slower one could show its caller the past.
-- **Should the relay drop a worker that keeps reporting but never answers a job?** It doesn't. Until
-  that worker dials in again, an unanswered write keeps its tables from its caller, who gets `busy`,
-  and an unanswered read keeps a paused copy `draining`.
-- **Should a write that was never sent leave its tables in doubt?** It does, if the main worker
-  leaves while the write is being saved or is queued. That caller's reads of them then get
-  `unavailable` until the main worker is back, though a copy would do. Undoing it would take a second
-  way to end a doubt, which mustn't end an earlier write's.
 
 ## Rules that must always hold
 1. I never read a table from a point earlier than one I've already written or seen there, on any
@@ -38,6 +20,9 @@
 ## Other rules
 - An app is trusted to name its callers, and the same name is the same caller in every app. Callers'
   names are compared exactly, and tables' names without regard to case.
+- A table is seen at the answer's position, even if it hasn't changed lately. So a read that joins
+  `orders` and `users` moves the caller forward in both.
+- A caller is never forgotten, so it should be a user, and not a request or a short session.
 - One caller's requests run one at a time on each table, across all connections. One that waits for
   its turn longer than `--timeout` gets `busy`.
 - Later requests may pass one that's waiting, until the earlier ones on its tables have ended. From
@@ -51,6 +36,9 @@
 - A write that times out after it was sent keeps its tables from its caller until the main worker
   answers or leaves. One that's still queued when it times out, or when the main worker leaves, is
   never sent, though it too gets `unknown`.
+- A write that was never sent leaves its tables in doubt too, if the main worker left while it was
+  being saved or was queued, or it timed out in the queue.
+- A worker that keeps reporting isn't dropped for a job that it hasn't answered.
 - A read doesn't wait if no copy is serving. It gets `unavailable` if it then has no main worker, and
   so does a write.
 - A read whose worker leaves, or answers from the past, moves on to one that it hasn't tried. A read

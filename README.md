@@ -89,6 +89,11 @@ up to 256, in a line of up to 64 KiB. A connection carries one request at a time
 use a pool. After `ERR unknown`, or no reply, a write may have happened. After any other refusal it
 hasn't.
 
+A read never waits for its turn behind a write to other tables, but such a write can still slow it,
+in two ways. All saves share one journal, so a busy disk slows any read that moves a mark. And a
+caller's read of `users` waits for their running join of `orders` and `users`, which may be waiting
+for a write's lock in the database.
+
 ### Workers: `WORKER token position`
 
 | From | Line | Meaning |
