@@ -887,6 +887,94 @@ test "a preview credits a resumed copy with the reads that it could have served 
   })
 }
 
+// Runs a scene with the main worker and these copies at 100. North has a token if it's among them.
+fn with_copies(copies: [Str], options: Str = "", scene: fn()) {
+  north = if copies.has("north") { ",north:north-token-0123456789" } else { "" }
+  with_relay("--wait=1s --silence=1h WORKER_TOKENS={worker_tokens}{north} {options}", () => {
+    sign_in_admin()
+    for connection in ["app", "other"] { sign_in_app(connection) }
+    join("main", 100)
+    for name in copies { join(name, 100) }
+    scene()
+  })
+}
+
+// Ann reads her own write from east, which is the only copy that has it so far.
+fn read_from_east_alone(at: Int) {
+  expect_write("ann orders", needs: 0, at: 101)
+  tell("east", "AT 101")
+  expect_read("ann orders", "east", needs: 101, at: at)
+}
+
+const moved_to_west: List<Text> = [
+  "OK 4",
+  "reads=1 moved=1 to_copies=1 to_main=0 refused=0",
+  "main before=0 after=0",
+  "east before=1 after=0",
+  "west before=0 after=1",
+]
+
+test "a preview counts on a copy that caught up within the wait, even after the answer" {
+  with_copies(["east", "west"], () => {
+    read_from_east_alone(at: 101)
+    expect preview("east")[1] == "reads=1 moved=1 to_copies=0 to_main=1 refused=0"
+    tell("west", "AT 101")
+    wait(each(0s, 5s))
+
+    expect preview("east") == moved_to_west
+    expect preview("west")[1] == "reads=1 moved=0 to_copies=0 to_main=0 refused=0"
+    expect preview("west")[3] == "east before=1 after=1"
+    expect preview("east,west")[1] == "reads=1 moved=1 to_copies=0 to_main=1 refused=0"
+  })
+}
+
+test "a preview doesn't count on a copy that caught up too late" {
+  with_copies(["east", "west"], () => {
+    read_from_east_alone(at: 101)
+    wait(2s)
+    tell("west", "AT 101")
+    expect preview("east")[1..3]
+      == ["reads=1 moved=1 to_copies=0 to_main=1 refused=0", "main before=0 after=1"]
+  })
+}
+
+test "a preview counts on a copy that dialed in with what the read needed, and not what it saw" {
+  with_copies(["east"], () => {
+    read_from_east_alone(at: 105)
+    join("west", 101)
+    expect preview("east") == moved_to_west
+  })
+}
+
+test "a preview shares reads evenly among the copies that caught up" {
+  with_copies(["east", "west", "north"], () => {
+    read_from_east_alone(at: 101)
+    expect_read("ann orders", "east", needs: 101, at: 101)
+    for name in ["west", "north"] { tell(name, "AT 101") }
+    expect preview("east") == [
+      "OK 5",
+      "reads=2 moved=2 to_copies=2 to_main=0 refused=0",
+      "main before=0 after=0",
+      "east before=2 after=0",
+      "north before=0 after=1",
+      "west before=0 after=1",
+    ]
+  })
+}
+
+test "a preview leaves a read that was in doubt with the main worker" {
+  with_copies(["east", "west"], () => {
+    _ = begin_request("app", "WRITE", "orders")
+    scenarios.close("main")
+    expect receive("app") == "ERR unknown"
+    join("main", 101)
+    expect_read("ann orders", "main", needs: 0, at: 101)
+    for name in ["east", "west"] { tell(name, "AT 101") }
+    expect preview("east")[1..3]
+      == ["reads=1 moved=0 to_copies=0 to_main=0 refused=0", "main before=1 after=1"]
+  })
+}
+
 // ## Failures
 
 fn hang_up_everyone() {
