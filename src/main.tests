@@ -1302,6 +1302,144 @@ test "every read goes where a plain list of past answers says it may" (actions: 
   })
 }
 
+// ## Previews against a model
+
+type Level = Int where 0 <= it <= 2  // how far past 100 a position is
+type Seconds = Int where 0 <= it <= 4
+
+// One of these happens each second.
+type Event =
+  | read(needs: Level, held_for: Seconds)  // It waits that long for its caller's write.
+  | report(Replica, Level)                 // A copy that's offline dials in.
+  | answer(Replica, Level)
+  | leave(Replica)
+  | pause_or_resume(Replica)
+
+type Events = List<Event> where it.size <= 12
+
+data Copies { levels: [Level?; 2] = [0, 0], paused: [Bool; 2] = [false, false] }
+
+fn Copies.fresh(self, needs: Level) -> List<Replica> {
+  Replica.all.filter(it => @levels[Int(it)] is some(level) and level >= needs)
+}
+
+fn Copies.serving(self) -> List<Replica> { @fresh(0).filter(it => not @paused[Int(it)]) }
+
+data PastRead { arrived: Size, has_turn: Size, needs: Level, write_id: Text }
+
+// The ticket's words, with every read, and how the copies stood in every second. The wait is 2.5 s.
+data Diary { seconds: List<Copies> = [], reads: List<PastRead> = [] }
+
+// Returns none if the read hasn't been routed yet.
+fn Diary.copies_when_routed(self, read: PastRead) -> Copies? {
+  for second in read.has_turn..@seconds.size {
+    copies = @seconds[second]
+    can_go = copies.serving().any(it => copies.fresh(read.needs).has(it))
+    if can_go or copies.serving().is_empty() or second >= read.arrived + 2 { return copies }
+  }
+
+  none
+}
+
+// For each read that has been routed, the copies that would share it.
+fn Diary.takers(self, serving: [Replica]) -> List<List<Replica>> {
+  @reads.filter_map(read => {
+    at_once = (try @copies_when_routed(read)).fresh(read.needs).filter(it => serving.has(it))
+    in_time = serving.filter(it => {
+      @seconds[read.arrived..].first_items(3).any(copies => copies.fresh(read.needs).has(it))
+    })
+
+    if at_once.is_empty() { in_time } else { at_once }
+  })
+}
+
+// Sends a line, and returns the ids of the jobs of one kind that the worker has been sent.
+fn send_and_take_jobs(worker: Str, line: Str, verb: Str) -> List<Text> {
+  jobs = write_bytes(worker, line, 1ms).bytes().utf8_lossy()
+  jobs.lines().filter_map(job => "{(try job.strip_prefix("{verb} ")).cut(' ').0}")
+}
+
+fn Diary.play(edit self, edit owed: [List<Text>; 2], event: Event) {
+  now = @seconds.size
+  var copies = @seconds.last() else Copies {}
+  match event {
+    :read(needs, held_for) => {
+      tell("writer-{now}", "WRITE user-{now} orders w")
+      write_id = send_and_take_jobs("main", "", "WRITE")[0]
+      tell("reader-{now}", "READ user-{now} orders q")
+      @reads.push(PastRead { arrived: now, has_turn: now + held_for, needs, write_id })
+    }
+    :report(replica, level) => {
+      is_offline = copies.levels[Int(replica)] is none
+      verb = if is_offline { "WORKER {replica.name}-token-0123456789" } else { "AT" }
+      owed[Int(replica)] += send_and_take_jobs(replica.name, "{verb} {100 + level}\n", "READ")
+      copies.levels[Int(replica)] = level
+    }
+    :answer(replica, level) => if copies.levels[Int(replica)] is some(before) {
+      owed[Int(replica)] += send_and_take_jobs(replica.name, "", "READ")
+      if owed[Int(replica)].pop() is some(id) {
+        line = "ANSWER {id} {100 + level} rows\n"
+        owed[Int(replica)] += send_and_take_jobs(replica.name, line, "READ")
+        copies.levels[Int(replica)] = max(before, level)
+      }
+    }
+    :leave(replica) => if copies.levels[Int(replica)].take() is not none {
+      scenarios.close(replica.name)
+      owed[Int(replica)] = []
+    }
+    :pause_or_resume(replica) => {
+      verb = if copies.paused[Int(replica)] { "RESUME" } else { "PAUSE" }
+      expect ask("admin", "{verb} {replica.name}").starts_with("OK ")
+      copies.paused[Int(replica)] = not copies.paused[Int(replica)]
+    }
+  }
+
+  wait(1ms)
+  for read in @reads.filter(read => read.has_turn == now) {
+    _ = write_bytes("main", "ANSWER {read.write_id} {100 + read.needs} done\n", 1ms)
+  }
+
+  @seconds.push(copies)
+}
+
+// Checks each worker's `before` or `after`. A read that several copies could take may go to any.
+fn Diary.check_shares(self, lines: [Text], side: Str, serving: [Replica]) {
+  takers = @takers(serving)
+  shares = lines[2..].filter_map(line => (try line.cut_text("{side}=").1).cut(' ').0.to_int())
+  expect lines[1].starts_with("reads={takers.size} ") and shares.sum() == takers.size
+  expect shares[0] == takers.count(it => it.is_empty())
+  for replica in Replica.all {
+    share = shares[1 + Int(replica)]
+    expect takers.count(it => it == [replica]) <= share <= takers.count(it => it.has(replica))
+  }
+}
+
+test "a preview gives each read to the copies that a diary says could have had it" (
+  events: Events,
+) {
+  with_copies(["east", "west"], "--wait=2500ms", () => {
+    for second, event in events {
+      if event is :read(_, _) {
+        for role in ["writer", "reader"] { sign_in_app("{role}-{second}") }
+      }
+    }
+
+    var diary = Diary {}, owed = [List<Text>(), List<Text>()]
+    for event in events {
+      began = Clock.monotonic()
+      diary.play(edit owed, event)
+      wait(began + 750ms - Clock.monotonic())
+
+      plan = Replica.all[diary.seconds.size % 2]
+      lines = preview(plan.name)
+      serving = diary.seconds[diary.seconds.size - 1].serving()
+      diary.check_shares(lines, "before", serving)
+      diary.check_shares(lines, "after", serving.filter(it => it != plan))
+      wait(began + 1s - Clock.monotonic())
+    }
+  })
+}
+
 // ## Many requests at once
 
 // Plays a worker until `finish`. The log grows by one each millisecond, and the worker is `lag`
