@@ -1,10 +1,7 @@
 # Notes
 
 ## Open questions
-- **Should a preview allow for the wait?** It doesn't, so it can overstate the main worker's share.
-  With copies 20 and 50 ms behind, and callers who read often, it said that pausing the first would
-  send all 200 reads to the main worker. None went there. To do better, the relay would have to
-  follow each read for `--wait` after it's routed, and note which copies catch up.
+None.
 
 ## Rules that must always hold
 1. I never read a table from a point earlier than one I've already written or seen there, on any
@@ -15,7 +12,8 @@
 4. My write goes only to the main worker, and at most once. If nobody knows whether it happened, I'm
    told so, and my later reads still can't miss it.
 5. A read goes to a copy whenever one is fresh enough, and waits only briefly for one that isn't.
-6. A preview changes nothing, and accounts for every recent read.
+6. A preview changes nothing, and accounts for every recent read. Keeping track for it never delays
+   or reroutes a read.
 
 ## Other rules
 - An app is trusted to name its callers, and the same name is the same caller in every app. Callers'
@@ -49,9 +47,9 @@
   is measured from the furthest worker that's connected.
 - A worker has one connection at a time. A copy can be paused while it's offline, and every copy can
   be paused at once. The main worker can't be.
-- A preview shares each read evenly among the copies that are serving now and were fresh enough when
-  it was first routed. It doesn't guess whether another would have caught up during the wait, and it
-  starts from nothing after a restart.
+- In a preview, a copy was fresh enough in time if it had the read's marks at any point in the wait,
+  even if it then went back or left. Reads that don't divide evenly go to the first copies by name.
+  A preview starts from nothing after a restart.
 - A preview counts every read that was routed, even one that then failed, but not one that got
   `busy` or `full` first. Reads are counted by the second, so one may drop out after 59 seconds.
 - When memory is within 16 MiB of 70% full, a request for a new caller or table gets `full`, and the

@@ -119,8 +119,19 @@ The relay's promises rest on these:
 | `RESUME copy` | `OK serving`, or `OK offline` |
 
 In a preview, `moved` is the reads that would leave those copies. They go `to_copies` or `to_main`,
-or are `refused` if the main worker isn't connected. Those last two can be far too high, since a
-preview doesn't count on a copy that would have caught up while a read waited.
+or are `refused` if the main worker isn't connected. Both `before` and `after` share each read
+evenly among the copies that would be serving:
+- those that were fresh enough when it was first routed
+- or else those that were fresh enough within `--wait` of its arrival, even after it was answered
+
+Any other read is left to the main worker, and so is one that followed a write whose outcome was
+unknown. "Fresh enough" means the marks that the read needed. A preview doesn't wait, so it judges
+the latest reads by what has been reported so far. It has two limits:
+- It can't know how a pause would change callers' later marks. A read that moves to a worker that's
+  further ahead leaves a higher mark, which that caller's next read then needs.
+- Following reads through their waits may take a 32nd of the memory limit, which is about 11,000
+  reads with `64M` and two copies. If more arrive within one `--wait`, the oldest are judged early,
+  so `to_main` or `refused` can be too high.
 
 ## What's proved, and what's tested
 
@@ -149,8 +160,9 @@ Proved, taking the libraries' word for their tables and saves:
   that's given up after it was sent keeps its tables. When a worker leaves, no request in its queues
   is left waiting for it. That the queues and the requests agree at all times is only tested.
 - **Previews.** A preview makes no change to the relay's state. Its shares add up to the reads that
-  it's given, and leave none on a copy in the plan. Counting those reads, and choosing who gets
-  each, is only tested.
+  it's given, and leave none on a copy in the plan. A read is left to the main worker just if no
+  copy that would be serving was noted as fresh enough for it, when it was routed or within the
+  wait. Counting the reads, noting those copies and choosing among them are only tested.
 - **Memory.** The check that answers `full` refuses a request only if one of its tables has no mark
   for its caller. That the others carry on, and which results are dropped, is only tested.
 

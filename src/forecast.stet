@@ -1,62 +1,76 @@
 // Works out where the last minute's reads would go if some copies were paused.
-import shared_state { Queue, Visitor }
 import ./names { WorkerName }
 
-const window = 1m
-
-// Some reads that the same copies were fresh enough for, whether or not those were paused.
-pub data Group { fresh: List<WorkerName>, reads: Size }
-
-// Reads are counted by the second, so that a busy relay keeps no more than a quiet one.
-data Second { start: MonotonicTime, reads: Map<List<WorkerName>, Size> = Map() }
-
-pub type History { seconds: Queue<Second> = Queue() }
-
-pub fn History.new() -> History { History {} }
-
-pub fn History.visit_tables(edit self, edit visitor: Visitor) { @seconds.visit(edit visitor) }
-
-pub fn History.count_read(edit self, fresh: List<WorkerName>, now: MonotonicTime) {
-  if edit @seconds.get_to_edit(@seconds.size() - 1) is some(latest) and now - latest.start < 1s {
-    latest.reads.get_or_insert(fresh, 0) += 1
-    return
-  }
-
-  while @seconds.first() is some(oldest) and now - oldest.start >= window { @seconds.pop_front() }
-  @seconds.push_back(Second { start: now, reads: Map.of_pairs([(fresh, 1)]) })
+// The copies that were fresh enough for a read, in order of name, whether or not they were paused.
+pub data Freshness {
+  when_routed: List<WorkerName>,
+  in_time: List<WorkerName>,  // at any point in the wait that began with the read's arrival
 }
 
-pub fn History.recent_reads(self, now: MonotonicTime) -> List<Group> {
-  var totals = Map<List<WorkerName>, Size>()
-  @seconds.each(second => if now - second.start < window {
-    for fresh, reads in second.reads { totals.get_or_insert(fresh, 0) += reads }
-  })
-
-  totals.map((fresh, reads) => Group { fresh, reads })
-}
+// Some reads that the same copies were fresh enough for.
+pub data Group { fresh: Freshness, reads: Size }
 
 // Where some reads would go. The main worker is left with those that no copy could serve.
 pub data Spread { on_copies: Map<WorkerName, Int> = Map(), left_over: Int = 0 }
 
 pub fn Spread.on_copy(self, name: WorkerName) -> Int { @on_copies.get(name) else 0 }
 
-// Shares each group evenly among the serving copies that were fresh enough for it.
+spec fn Group.left_over(self, serving: [WorkerName]) -> Int {
+  has_copy = any name in serving { @fresh.when_routed.has(name) or @fresh.in_time.has(name) }
+  if has_copy { 0 } else { @reads }
+}
+
+// Groups with the same candidates are shared as one, or each would round toward the first copy.
+data Pools { by_candidates: Map<List<WorkerName>, Int> = Map(), left_over: Int = 0 }
+
+fn pool(groups: [Group], serving: [WorkerName]) -> Pools {
+  claim result.by_candidates.values().sum() + result.left_over == groups.sum(group => group.reads)
+  claim result.left_over == groups.sum(group => group.left_over(serving))
+  claim every candidates, _ in result.by_candidates {
+    any name in candidates { serving.has(name) }
+  }
+
+  var pools = Pools {}
+  for group in groups {
+    // A read only waits if no serving copy is fresh enough already.
+    Freshness { when_routed, in_time } = group.fresh
+    candidates = if when_routed.any(name => serving.has(name)) { when_routed } else { in_time }
+    if candidates.any(name => serving.has(name)) {
+      pools.by_candidates.get_or_insert(candidates, 0) += group.reads
+    } else {
+      pools.left_over += group.reads
+    }
+  }
+
+  pools
+}
+
+// Shares the reads evenly among the serving copies that were fresh enough for them.
 pub fn spread(groups: [Group], serving: [WorkerName]) -> Spread {
   // Every read is counted once, and none on a copy that isn't serving.
   claim result.on_copies.values().sum() + result.left_over == groups.sum(group => group.reads)
   claim every name, _ in result.on_copies { serving.has(name) }
 
-  var shares = Spread {}
-  for group in groups {
-    takers = group.fresh.filter(name => serving.has(name))
-    var left: Int = group.reads
+  // The main worker is left with just those that no serving copy was fresh enough for in time.
+  claim result.left_over == groups.sum(group => group.left_over(serving))
+
+  pools = pool(groups, serving)
+  var shares = Spread { left_over: pools.left_over }
+  entries = pools.by_candidates.entry_list()
+  for done, entry in entries {
+    invariant shares.on_copies.values().sum() == entries[..done].sum(it => it.value)
+
+    takers = entry.key.filter(name => serving.has(name))
+    var left = entry.value
     for index, name in takers {
+      invariant shares.on_copies.values().sum() + left
+        == entries[..done].sum(it => it.value) + entry.value
+      invariant index < takers.size or left == 0
+
       share = left.ceil_div(takers.size - index)
       shares.on_copies.get_or_insert(name, 0) += share
       left -= share
     }
-
-    shares.left_over += left
   }
 
   shares

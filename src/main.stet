@@ -11,6 +11,8 @@ import server/listener
 import server/saved_state
 import ./admin
 import ./config { Config, Timing }
+import ./history { History }
+import ./memory
 import ./protocol
 import ./state { database }
 import ./switchboard { Board }
@@ -47,7 +49,8 @@ fn main() {
   Options { listen: address, wait, timeout, silence } = cli.read<Options>("relay")
   relay_config =
     config.load(Timing { wait, timeout, silence }, talk.options.effective_max_connections())
-  with saved_state.Store = database.open(), Board = switchboard.new(Clock.now()) {
+  reads = History(wait, memory.max_followed_reads(relay_config.copies))
+  with saved_state.Store = database.open(), Board = switchboard.new(Clock.now(), reads) {
     database.upkeep().run(() => run_listener(address, relay_config))
   }
 }

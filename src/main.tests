@@ -1355,7 +1355,7 @@ fn Diary.takers(self, serving: [Replica]) -> List<List<Replica>> {
 
 // Sends a line, and returns the ids of the jobs of one kind that the worker has been sent.
 fn send_and_take_jobs(worker: Str, line: Str, verb: Str) -> List<Text> {
-  jobs = write_bytes(worker, line, 1ms).bytes().utf8_lossy()
+  jobs = write_bytes(worker, line, 10ms).bytes().utf8_lossy()
   jobs.lines().filter_map(job => "{(try job.strip_prefix("{verb} ")).cut(' ').0}")
 }
 

@@ -1,6 +1,8 @@
 // Shares out the memory below 70% of the limit. Marks stop growing first, and then large results
 // are dropped, so that there's always room to read a worker's next line.
+import runtime
 import server/config as server_config
+import ./names { WorkerName }
 
 // A result of up to this size is never dropped, since even one on every connection takes little.
 pub const max_small_result_size = 64 << 10
@@ -17,4 +19,12 @@ pub fn has_room_for_marks() -> Bool {
 // This only sees the results that are under way while they're Frozen, so don't copy a large one.
 pub fn has_room_for_result(size: Size) -> Bool {
   size <= max_small_result_size or server_config.has_memory_for_growth(for_reading + size)
+}
+
+// The reads that are followed for previews may take about a 32nd of the limit. Otherwise a long
+// wait on a busy relay would leave no memory for the reads themselves.
+pub fn max_followed_reads(copies: [WorkerName]) -> Int {
+  limit = runtime.read(:memory_limit) else return Int.max_value()
+  bytes_per_read = 96 + copies.sum(name => 40 + name.size)  // as measured
+  limit / 32 / bytes_per_read
 }

@@ -32,7 +32,7 @@ fn open(request: Request) -> Ticket {
     fail Refusal.full
   }
 
-  Ticket { id: shared_state.change(Board, (board, _) => board.open(request)) }
+  Ticket { id: shared_state.change(Board, (board, _) => board.open(request, Clock.monotonic())) }
 }
 
 // ## Reads

@@ -2,7 +2,7 @@
 // of it outlives a restart.
 import shared_state { KeyQueue, SharedState, Table, Tx, Visitor }
 import tasks
-import ./forecast { History }
+import ./history { History }
 import ./marks { Need, Source }
 import ./names { Caller, main_worker, Position, RequestId, TableName, WorkerName }
 import ./refusal { Refusal }
@@ -66,7 +66,7 @@ pub type Switchboard {
   workers: Table<WorkerName, Worker> = Table(),
   entries: Table<RequestId, Entry> = Table(),
   turns: Table<Caller, Turns> = Table(),
-  pub readonly history: History = History(),
+  pub readonly history: History,
 }
 
 fn Switchboard.visit_tables(edit self, edit visitor: Visitor) {
@@ -78,25 +78,37 @@ fn Switchboard.visit_tables(edit self, edit visitor: Visitor) {
 
 // Ids count up from the time of day. So if a worker sends an old answer after the relay has
 // restarted, it isn't taken for the answer to someone else's request.
-pub fn new(now: Moment) -> SharedState<Switchboard> {
-  shared_state.new(Switchboard { next_id: now.micros() }, Switchboard.visit_tables)
+pub fn new(now: Moment, take history: History) -> SharedState<Switchboard> {
+  shared_state.new(Switchboard { next_id: now.micros(), history }, Switchboard.visit_tables)
 }
 
 // ## Workers
 
 // Returns false if that worker is already connected.
-pub fn Switchboard.join(edit self, edit tx: Tx, name: WorkerName, position: Position) -> Bool {
+pub fn Switchboard.join(
+  edit self,
+  edit tx: Tx,
+  name: WorkerName,
+  position: Position,
+  now: MonotonicTime,
+) -> Bool {
   if @workers.has(name) { return false }
   @workers.put(name, Worker { position })
-  tx.wake_all(routes_changed)
+  @announce_position(edit tx, name, now)
   true
+}
+
+// Call this whenever a worker has joined, moved or left.
+fn Switchboard.announce_position(edit self, edit tx: Tx, name: WorkerName, now: MonotonicTime) {
+  if name != main_worker { @history.note_position(name, @position(name), now) }
+  tx.wake_all(routes_changed)
 }
 
 spec fn Switchboard.awaits_worker(self, id: RequestId) -> Bool {
   @entries.get(id) is some(entry) and entry.stage is :assigned(_) | :abandoned
 }
 
-pub fn Switchboard.leave(edit self, edit tx: Tx, name: WorkerName) {
+pub fn Switchboard.leave(edit self, edit tx: Tx, name: WorkerName, now: MonotonicTime) {
   // No request is left waiting for it, whether its job was queued or had been sent.
   claim @position(name) is none
   claim if (old self).workers.get(name) is some(worker) {
@@ -108,16 +120,22 @@ pub fn Switchboard.leave(edit self, edit tx: Tx, name: WorkerName) {
   ids = worker.unanswered.keys() + worker.unsent.keys()
   @workers.remove(name)
   @lose_attempts(edit tx, ids)
-  tx.wake_all(routes_changed)
+  @announce_position(edit tx, name, now)
 }
 
 // The latest report counts even if it's lower, since a copy may be restored from a backup.
-pub fn Switchboard.report(edit self, edit tx: Tx, name: WorkerName, position: Position) {
+pub fn Switchboard.report(
+  edit self,
+  edit tx: Tx,
+  name: WorkerName,
+  position: Position,
+  now: MonotonicTime,
+) {
   claim @position(name) == position
 
   if position == @workers.at(name).position { return }
   @workers.at_to_edit(name).position = position
-  tx.wake_all(routes_changed)
+  @announce_position(edit tx, name, now)
 }
 
 // Returns none for a worker that isn't connected.
@@ -159,7 +177,7 @@ pub fn Switchboard.copies(self, saved: State) -> List<Candidate> {
 
 // ## A request, as its caller's task sees it
 
-pub fn Switchboard.open(edit self, take request: Request) -> RequestId {
+pub fn Switchboard.open(edit self, take request: Request, now: MonotonicTime) -> RequestId {
   // It lines up with its caller's other requests, for every table that it lists and no other.
   claim @turns.get(request.caller) is some(line) and line.ends_with(result, request.tables)
   claim @entries.get(result) is some(entry) and identical(entry.request, request)
@@ -167,6 +185,7 @@ pub fn Switchboard.open(edit self, take request: Request) -> RequestId {
   id = @next_id
   @next_id += 1
   @turns.get_or_insert(request.caller, Turns()).join(id, request.kind is :write, request.tables)
+  if request.kind is :read { @history.note_arrival(id, now) }
   @entries.put(id, Entry { request })
   id
 }
@@ -254,7 +273,7 @@ fn Switchboard.wait_for_copy(edit self, edit tx: Tx, id: RequestId) {
 fn Switchboard.count_read(edit self, saved: State, id: RequestId, now: MonotonicTime) {
   need = @entries.at(id).request.need(saved)
   fresh = @copies(saved).filter(candidate => candidate.is_fresh_enough(need))
-  @history.count_read(fresh.map(candidate => candidate.name), now)
+  @history.note_routing(id, need, fresh.map(candidate => candidate.name), now)
 }
 
 // Gives a write to the main worker, or returns false if that isn't connected. The write has to have
@@ -334,6 +353,7 @@ pub fn Switchboard.close(edit self, edit tx: Tx, id: RequestId) {
 fn Switchboard.remove(edit self, edit tx: Tx, id: RequestId) {
   caller = @entries.at(id).request.caller
   @entries.remove(id)
+  @history.note_end(id)
   @turns.at_to_edit(caller).leave(id)
   if @turns.at(caller).is_empty() { @turns.remove(caller) }
   tx.wake_all(turn_ended.derive_from_text(caller))
@@ -393,6 +413,7 @@ pub fn Switchboard.answer(
   id: RequestId,
   position: Position,
   body: Body,
+  now: MonotonicTime,
 ) -> Bool {
   // An answer can only raise its worker's position, and one that isn't owed changes nothing.
   claim result == (old self).workers.at(name).unanswered.has(id)
@@ -406,7 +427,7 @@ pub fn Switchboard.answer(
   @workers.at_to_edit(name).unanswered.remove(id)
 
   // An answer may come from a snapshot that's older than the worker's last report.
-  @report(edit tx, name, max(position, @workers.at(name).position))
+  @report(edit tx, name, max(position, @workers.at(name).position), now)
 
   outcome: Outcome = match body {
     :kept(bytes) => :answered(Answer { worker: name, position, body: bytes })

@@ -1,23 +1,28 @@
+fn empty_board() -> Switchboard { Switchboard { next_id: 1, history: History(100ms, 1_000) } }
+
 fn board_with(edit tx: Tx, workers: [WorkerName]) -> Switchboard {
-  var board = Switchboard { next_id: 1 }
-  for name in workers { expect board.join(edit tx, name, 10) }
+  var board = empty_board()
+  for name in workers { expect board.join(edit tx, name, 10, Clock.monotonic()) }
   board
 }
 
 fn Switchboard.open_read(edit self, caller: Caller) -> RequestId {
-  @open(Request { kind: :read, caller, tables: ["orders"], query: Frozen.of([]) })
+  @open(
+    Request { kind: :read, caller, tables: ["orders"], query: Frozen.of([]) },
+    Clock.monotonic(),
+  )
 }
 
 test "an answer counts only from the worker that owes it, and only once" {
   var tx = Tx.for_test(), board = board_with(edit tx, ["main", "east"])
   id = board.open_read("ann")
   expect board.dispatch_read(edit tx, State(), id, true, Clock.monotonic()) == :to_copy("east")
-  expect not board.answer(edit tx, "east", id, 12, :dropped(:too_large))
+  expect not board.answer(edit tx, "east", id, 12, :dropped(:too_large), Clock.monotonic())
 
   expect board.take_job(edit tx, State(), "east")?.id == id
-  expect not board.answer(edit tx, "main", id, 12, :dropped(:too_large))
-  expect board.answer(edit tx, "east", id, 12, :kept(Frozen.of([])))
-  expect not board.answer(edit tx, "east", id, 12, :dropped(:too_large))
+  expect not board.answer(edit tx, "main", id, 12, :dropped(:too_large), Clock.monotonic())
+  expect board.answer(edit tx, "east", id, 12, :kept(Frozen.of([])), Clock.monotonic())
+  expect not board.answer(edit tx, "east", id, 12, :dropped(:too_large), Clock.monotonic())
   expect board.outcome(id) is some(:answered(Answer { worker: "east", position: 12, .. }))
   expect board.position("east") == 12
 }
@@ -45,7 +50,8 @@ test "a read that's closed at any stage leaves nothing behind" {
   if stage >= 2 { _ = board.take_job(edit tx, State(), "east") }
 
   for _ in 0..2 { board.close(edit tx, id) }
-  expect board.answer(edit tx, "east", id, 10, :dropped(:too_large)) == (stage == 2)
+  expect board.answer(edit tx, "east", id, 10, :dropped(:too_large), Clock.monotonic())
+    == (stage == 2)
   expect board.entries.is_empty() and board.turns.is_empty() and board.load("east") == 0
 }
 
@@ -144,12 +150,12 @@ fn Trial.answer(edit self, edit tx: Tx, from: Database, pick: Int) {
   jobs = @owed.filter(job => job.to == from)
   if jobs.is_empty() { return }
   job = jobs[pick % jobs.size]
-  expect @board.answer(edit tx, from.worker(), job.id, 10, :kept(Frozen.of([])))
+  expect @board.answer(edit tx, from.worker(), job.id, 10, :kept(Frozen.of([])), Clock.monotonic())
   @owed.retain(other => other != job)
 }
 
 fn Trial.leave(edit self, edit tx: Tx, database: Database) {
-  @board.leave(edit tx, database.worker())
+  @board.leave(edit tx, database.worker(), Clock.monotonic())
   @owed.retain(job => job.to != database)
 }
 
@@ -157,13 +163,21 @@ fn Trial.play(edit self, edit tx: Tx, step: Step) {
   match step {
     :open(kind, tables) => {
       names = tables.names.split(',').filter_map(name => TableName.of(name))
-      id = @board.open(Request { kind, caller: "ann", tables: names, query: Frozen.of([]) })
+      id = @board.open(
+        Request { kind, caller: "ann", tables: names, query: Frozen.of([]) },
+        Clock.monotonic(),
+      )
       @open.push((id, kind, tables))
     }
     :give_up(pick) => if not @open.is_empty() { @close(edit tx, @open[pick % @open.size].0) }
     :send(database) => @send(edit tx, database)
     :answer(database, pick) => @answer(edit tx, database, pick)
-    :join_or_leave(database) => if not @board.join(edit tx, database.worker(), 10) {
+    :join_or_leave(database) => if not @board.join(
+      edit tx,
+      database.worker(),
+      10,
+      Clock.monotonic(),
+    ) {
       @leave(edit tx, database)
     }
     :pause_or_resume => if @saved.is_paused("east") {
@@ -211,7 +225,7 @@ type Asks = List<Ask> where it.size <= 6
 
 // One caller's requests, each of which starts as soon as it may.
 data Traffic {
-  board: Switchboard = Switchboard { next_id: 1 },
+  board: Switchboard = empty_board(),
   waiting: List<(RequestId, Ask)> = [],
   running: List<(RequestId, Ask)> = [],
 }
@@ -227,7 +241,10 @@ fn Traffic.start_all(edit self) {
 
 fn Traffic.open(edit self, ask: Ask) {
   tables = ask.span.tables.split(',').filter_map(name => TableName.of(name))
-  id = @board.open(Request { kind: ask.kind, caller: "ann", tables, query: Frozen.of([]) })
+  id = @board.open(
+    Request { kind: ask.kind, caller: "ann", tables, query: Frozen.of([]) },
+    Clock.monotonic(),
+  )
   @waiting.push((id, ask))
   @start_all()
 }

@@ -19,7 +19,7 @@ const max_answer_prefix_size = 64  // enough for ANSWER, an id and a position
 unique type Member { name: WorkerName } cleanup leave(name)
 
 fn leave(name: WorkerName) {
-  shared_state.change(Board, (board, tx) => board.leave(edit tx, name))
+  shared_state.change(Board, (board, tx) => board.leave(edit tx, name, Clock.monotonic()))
   Log.line("worker {name} left")
 }
 
@@ -29,7 +29,8 @@ pub fn serve(
   position: Position,
   config: Config,
 ) {
-  if not shared_state.change(Board, (board, tx) => board.join(edit tx, name, position)) {
+  now = Clock.monotonic()
+  if not shared_state.change(Board, (board, tx) => board.join(edit tx, name, position, now)) {
     fail Refusal.taken
   }
 
@@ -93,11 +94,17 @@ fn read_messages(edit connection: listener.Connection, name: WorkerName) {
 
     message = protocol.parse_worker_message(line) else fail Refusal.bad
     match message {
-      :at(position) =>
-        shared_state.change(Board, (board, tx) => board.report(edit tx, name, position))
+      :at(position) => report(name, position)
       :answer(id, position, body) => pass_on_answer(name, id, position, :kept(body))
     }
   }
+}
+
+fn report(name: WorkerName, position: Position) {
+  shared_state.change(
+    Board,
+    (board, tx) => board.report(edit tx, name, position, Clock.monotonic()),
+  )
 }
 
 // Only that one request fails. If the worker were dropped, the read would move on to the next, and
@@ -109,7 +116,9 @@ fn drop_result(name: WorkerName, line: [u8], refusal: Refusal) {
 }
 
 fn pass_on_answer(name: WorkerName, id: RequestId, position: Position, body: Body) {
-  was_owed =
-    shared_state.change(Board, (board, tx) => board.answer(edit tx, name, id, position, body))
+  was_owed = shared_state.change(
+    Board,
+    (board, tx) => board.answer(edit tx, name, id, position, body, Clock.monotonic()),
+  )
   if not was_owed { fail Refusal.bad }
 }

@@ -36,13 +36,13 @@ def tokens(workers):
     }
 
 
-def start_relay(workers=LAGS, max_files=None, **settings):
+def start_relay(workers=LAGS, max_files=None, options=(), **settings):
     def limit_files():
         if max_files:
             resource.setrlimit(resource.RLIMIT_NOFILE, (max_files, max_files))
 
     relay = subprocess.Popen(
-        COMMAND,
+        [*COMMAND, *options],
         env=os.environ | tokens(workers) | settings,
         stdout=subprocess.PIPE,
         preexec_fn=limit_files,
@@ -325,6 +325,31 @@ async def check_any_results(seed, copies, memory):
         relay.wait()
 
 
+async def check_long_wait():
+    """Following reads for previews leaves room for new callers, and loses count of none."""
+    names = ["main"] + [long_name(number) for number in range(7)]
+    relay = start_relay(names, options=["--wait=1h"], STET_MEMORY="64M", DATA="long-wait")
+    try:
+        workers = [await Worker(name).join() for name in names]
+        for worker in workers:
+            worker.position = lambda: 0  # so that no read has a mark to save
+
+        async def run_app(app):
+            for number in range(5_000):
+                reply = await app.ask(f"READ user-{number} orders q")
+                assert reply.startswith("OK "), reply
+
+        await asyncio.gather(*[run_app(await open_app()) for _ in range(6)])
+        admin = await Connection.open(f"ADMIN {token('admin')}")
+        await admin.ask(f"PREVIEW {names[1]}")
+        assert (await admin.receive()).startswith("reads=30000 ")
+        for worker in workers:
+            worker.stop()
+    finally:
+        relay.kill()
+        relay.wait()
+
+
 async def check_full_pool():
     relay = start_relay(STET_MEMORY="64M", DATA="full-pool")
     try:
@@ -406,6 +431,7 @@ def main():
     run(check_low_memory())
     run(check_any_results(seed=0, copies=0, memory="64M"))
     run(check_any_results(seed=2, copies=6, memory="64M"))
+    run(check_long_wait())
     run(check_full_pool())
     check_no_room_for_apps()
     for seed in range(8):

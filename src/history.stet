@@ -1,0 +1,158 @@
+// Keeps count of the last minute's reads, and of which copies could have served them. To learn
+// that, it follows each read for as long as the read might have waited, even once it has been
+// answered.
+import shared_state { Queue, Table, Visitor }
+import ./forecast { Freshness, Group }
+import ./marks { Need, Source }
+import ./names { Position, RequestId, WorkerName }
+
+const window = 1m
+const every_read: RequestId = Int.max_value()
+
+// Reads are counted by the second, so that a busy relay keeps no more counts than a quiet one.
+data Second { start: MonotonicTime, reads: Map<Freshness, Size> = Map() }
+
+// A position that a copy is at. Once it has gone back or left, that only counts for the reads that
+// had arrived by then.
+data Standing { name: WorkerName, position: Position, last_read: RequestId = every_read }
+type Standings = Frozen<List<Standing>>  // in order of name
+
+// A read as it was first routed. `second` is the start of the Second that it belongs to.
+data Routing { second: MonotonicTime, need: Need, fresh: List<WorkerName> }
+
+// A read is counted once it has been routed and its wait has run out, in either order.
+type Progress = arrived | routed(Routing) | overdue(Standings)
+
+data Arrival { id: RequestId, at: MonotonicTime }
+
+pub type History {
+  wait: Duration,
+  max_followed: Int,
+  seconds: Queue<Second> = Queue(),
+  followed: Queue<Arrival> = Queue(),
+  progress: Table<RequestId, Progress> = Table(),
+  standings: Standings = Frozen.of([]),
+}
+
+// If more than `max_followed` reads arrive within one wait, the oldest ones' waits are cut short.
+pub fn History.new(wait: Duration, max_followed: Int) -> History { History { wait, max_followed } }
+
+pub fn History.visit_tables(edit self, edit visitor: Visitor) {
+  @seconds.visit(edit visitor)
+  @followed.visit(edit visitor)
+  @progress.visit(edit visitor)
+}
+
+// ## Reads
+
+pub fn History.note_arrival(edit self, id: RequestId, now: MonotonicTime) {
+  @followed.push_back(Arrival { id, at: now })
+  @progress.put(id, :arrived)
+  @end_waits(now)
+}
+
+// Call this once for each read, with the copies that are fresh enough for it just now.
+pub fn History.note_routing(
+  edit self,
+  id: RequestId,
+  need: Need,
+  take fresh: List<WorkerName>,
+  now: MonotonicTime,
+) {
+  routing = Routing { second: @current_second(now), need, fresh }
+  if @progress.at(id) is :overdue(standings) {
+    @count(id, routing, standings)
+  } else {
+    @progress.put(id, :routed(routing))
+  }
+}
+
+// A read that ends without being routed isn't counted.
+pub fn History.note_end(edit self, id: RequestId) {
+  if @progress.get(id) is some(:arrived | :overdue(_)) { @progress.remove(id) }
+}
+
+fn History.current_second(edit self, now: MonotonicTime) -> MonotonicTime {
+  if @seconds.get(@seconds.size() - 1) is some(latest) and now - latest.start < 1s {
+    return latest.start
+  }
+
+  while @seconds.first() is some(oldest) and now - oldest.start >= window { @seconds.pop_front() }
+  @seconds.push_back(Second { start: now })
+  now
+}
+
+// There's no timer, so this has to run before each change to the standings.
+fn History.end_waits(edit self, now: MonotonicTime) {
+  while @followed.first() is some(Arrival { id, at })
+      and (now - at > @wait or @followed.size() > @max_followed) {
+    @followed.pop_front()
+    progress = @progress.get(id) else continue
+    if progress is :routed(routing) {
+      @count(id, routing, @standings)
+    } else {
+      @progress.put(id, :overdue(@standings))
+    }
+  }
+}
+
+fn History.count(edit self, id: RequestId, routing: Routing, standings: Standings) {
+  @progress.remove(id)
+  for index in reverse 0..@seconds.size() {
+    if @seconds.get(index)?.start == routing.second {
+      edit second = @seconds.get_to_edit(index) else panic("it was just found")
+      second.reads.get_or_insert(freshness(id, routing, standings), 0) += 1
+      return
+    }
+  }
+}
+
+fn freshness(id: RequestId, routing: Routing, standings: [Standing]) -> Freshness {
+  var in_time = List<WorkerName>()
+  for standing in standings {
+    source = Source { position: standing.position, is_main: false }
+    if id <= standing.last_read and routing.need.is_met_by(source) {
+      in_time.push_unique(standing.name)
+    }
+  }
+
+  Freshness { when_routed: routing.fresh, in_time }
+}
+
+// A read that's still being followed is judged by what the copies have reported so far.
+pub fn History.recent_reads(self, now: MonotonicTime) -> List<Group> {
+  var totals = Map<Freshness, Size>()
+  @seconds.each(second => if now - second.start < window {
+    for fresh, reads in second.reads { totals.get_or_insert(fresh, 0) += reads }
+  })
+
+  @progress.each(
+    (id, progress) => if progress is :routed(routing) and now - routing.second < window {
+      totals.get_or_insert(freshness(id, routing, @standings), 0) += 1
+    }
+  )
+
+  totals.map((fresh, reads) => Group { fresh, reads })
+}
+
+// ## Copies
+
+// The position is none if the copy has left.
+pub fn History.note_position(edit self, name: WorkerName, position: Position?, now: MonotonicTime) {
+  @end_waits(now)
+  oldest = @followed.first()?.id else every_read
+  latest = @followed.get(@followed.size() - 1)?.id else 0
+  @standings.edit_value(standings => {
+    for edit standing in standings {
+      if standing.name == name { standing.last_read = min(standing.last_read, latest) }
+    }
+
+    standings.retain(it => it.last_read >= oldest)
+    if position is some(reached) {
+      // This counts for every read that the copy's lower positions did.
+      standings.retain(it => it.name != name or it.position > reached)
+      standings.push(Standing { name, position: reached })
+      standings.sort_by(it => it.name[..])
+    }
+  })
+}
