@@ -287,6 +287,29 @@ test "a paused copy finishes its reads, and gets no more until it's resumed" {
   })
 }
 
+test "a paused copy stops draining once each of its reads is answered or has timed out" {
+  with_copies(["east"], "--timeout=2s", () => {
+    tell("app", "READ ann orders q")
+    ann_id = expect_job("east", "READ 0 q")
+    wait(1s)
+    tell("other", "READ bo orders q")
+    bo_id = expect_job("east", "READ 0 q")
+    expect ask("admin", "PAUSE east") == "OK draining"
+
+    wait(800ms)
+    expect receive("app") == "ERR timeout"
+    expect ask("admin", "PAUSE east") == "OK draining"
+    tell("east", "ANSWER {bo_id} 100 rows")
+    expect receive("other") == "OK east 100 rows"
+    expect ask("admin", "PAUSE east") == "OK paused"
+    expect status()[2] == "east paused position=100 lag=0 load=1"
+
+    tell("east", "ANSWER {ann_id} 105 rows")
+    expect receive("app") == "" and receive("other") == ""
+    expect status()[2] == "east paused position=105 lag=0 load=0"
+  })
+}
+
 test "a read moves on if its copy leaves" {
   with_cluster(() => {
     tell("app", "READ ann orders q")
