@@ -1463,6 +1463,58 @@ test "a preview gives each read to the copies that a diary says could have had i
   })
 }
 
+// ## Draining, as the apps see it
+
+// One of these happens each second. A number picks among the answers that east owes.
+type DrainStep = read | answer(u8) | pause_or_resume | dial_in_again | nothing
+type DrainSteps = List<DrainStep> where it.size <= 12
+
+test "a paused copy is draining just while an app is waiting for it" (steps: DrainSteps) {
+  with_copies(["east"], "--timeout=2500ms", () => {
+    for second, step in steps {
+      if step is :read { sign_in_app("reader-{second}") }
+    }
+
+    var is_paused = false, owed = List<Text>(), waiting_apps = List<Text>()
+    for second, step in steps {
+      began = Clock.monotonic()
+      match step {
+        :read => {
+          tell("reader-{second}", "READ user-{second} orders q")
+          jobs = send_and_take_jobs("east", "", "READ")
+          expect jobs.size == if is_paused { 0 } else { 1 }
+          owed += jobs
+          if not is_paused { waiting_apps.push("reader-{second}") }
+        }
+        :answer(pick) => if not owed.is_empty() {
+          tell("east", "ANSWER {owed.remove(pick % owed.size)} 100 rows")
+        }
+        :pause_or_resume => {
+          is_paused = not is_paused
+          expect ask("admin", if is_paused { "PAUSE east" } else { "RESUME east" })
+            .starts_with("OK ")
+        }
+        :dial_in_again => {
+          scenarios.close("east")
+          wait(10ms)
+          join("east", 100)
+          owed = []
+          waiting_apps = []  // They wait for the main worker now.
+        }
+        :nothing => {}
+      }
+
+      wait(began + 550ms - Clock.monotonic())
+      waiting_apps = waiting_apps.filter(app => receive(app) == "")
+      when_paused = if waiting_apps.is_empty() { "paused" } else { "draining" }
+      condition = if is_paused { when_paused } else { "serving" }
+      expect status()[2] == "east {condition} position=100 lag=0 load={owed.size}"
+      if is_paused { expect ask("admin", "PAUSE east") == "OK {condition}" }
+      wait(began + 1s - Clock.monotonic())
+    }
+  })
+}
+
 // ## Many requests at once
 
 // Plays a worker until `finish`. The log grows by one each millisecond, and the worker is `lag`
