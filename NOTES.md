@@ -8,7 +8,7 @@ None.
    connection, even if the relay has restarted.
 2. A write to one table never holds up reads of another.
 3. A copy that I've paused gets no new requests until I resume it, even if it dials in again or the
-   relay restarts.
+   relay restarts. Once I'm told `OK paused`, no caller is waiting for it.
 4. My write goes only to the main worker, and at most once. If nobody knows whether it happened, I'm
    told so, and my later reads still can't miss it.
 5. A read goes to a copy whenever one is fresh enough, and waits only briefly for one that isn't.
@@ -40,7 +40,8 @@ None.
 - A read doesn't wait if no copy is serving. It gets `unavailable` if it then has no main worker, and
   so does a write.
 - A read whose worker leaves, or answers from the past, moves on to one that it hasn't tried. A read
-  that times out isn't tried again.
+  that times out isn't tried again. Its late answer goes to no app, but can raise its worker's
+  position, and a hung copy may still find that job on its connection after `OK paused`.
 - A result that's too large fails only its own request: a read with `too_large`, and a write with
   `unknown`.
 - A worker's latest `AT` counts even if it's lower, and an answer can only raise its position. `lag`

@@ -115,8 +115,11 @@ The relay's promises rest on these:
 |-|-|
 | `STATUS` | `OK n`, and a line for each worker, such as `east serving position=95 lag=5 load=0` |
 | `PREVIEW copy,copy` | `OK n`, a summary, and each worker's share of the last minute's reads before and after such a pause |
-| `PAUSE copy` | `OK draining` while the copy still owes answers, and `OK paused` once it's safe to stop. Repeat it to poll |
+| `PAUSE copy` | `OK draining` while a read that the copy was sent has neither been answered nor timed out, and `OK paused` once it's safe to stop. Repeat it to poll |
 | `RESUME copy` | `OK serving`, or `OK offline` |
+
+`load` counts every job that a worker hasn't answered, even one that has timed out. So a copy can be
+`paused` with some load, which no caller is waiting for.
 
 In a preview, `moved` is the reads that would leave those copies. They go `to_copies` or `to_main`,
 or are `refused` if the main worker isn't connected. Both `before` and `after` share each read
@@ -172,7 +175,7 @@ it passes an answer just if it would do for every table in the request.
 
 The rest is only tested, on a simulated network and disk, against plain models, and on real sockets.
 That includes the rest of parsing, sign-in, matching answers to requests, waking a request that
-waits, the length of waits and their defaults, sharing the load, and surviving crashes and a full
+waits, the length of waits and their defaults, sharing the load, when a copy is draining, and surviving crashes and a full
 disk. test/run.py fills a relay that has 64 MB, and checks that six known callers at a time carry on
 with the largest requests and results, before and after a restart. It also checks that apps can't
 crowd out the workers, by taking every connection or by leaving their results unread.

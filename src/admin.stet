@@ -41,12 +41,12 @@ fn all_workers(config: Config) -> List<WorkerName> { [main_worker] + config.copi
 
 fn listing(lines: [Text]) -> Text { "OK {lines.size}\n{lines.join("\n")}\n" }
 
-// A copy that's draining has been paused, and still owes answers to earlier reads.
+// A copy that's draining has been paused, and a caller is still waiting for one of its answers.
 type Condition = serving | draining | paused | offline
 
 fn condition(board: Switchboard, saved: State, name: WorkerName) -> Condition {
   if saved.is_paused(name) {
-    return if board.load(name) > 0 { :draining } else { :paused }
+    return if board.is_awaited(name) { :draining } else { :paused }
   }
 
   if board.position(name) is none { :offline } else { :serving }

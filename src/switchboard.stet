@@ -151,6 +151,13 @@ pub fn Switchboard.head(self) -> Position {
 // How many requests a worker has been given and hasn't answered.
 pub fn Switchboard.load(self, name: WorkerName) -> Int { @workers.get(name)?.load() else 0 }
 
+// Whether a request is still waiting for a job that this worker was sent. A read that has timed out
+// has been closed, though its worker still owes the answer.
+pub fn Switchboard.is_awaited(self, name: WorkerName) -> Bool {
+  worker = @workers.get(name) else return false
+  worker.unanswered.keys().any(id => @entries.has(id))
+}
+
 // The copies that are connected, in order of name.
 pub fn Switchboard.copies(self, saved: State) -> List<Candidate> {
   claim every each in result {
