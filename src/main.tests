@@ -1128,6 +1128,22 @@ test "when memory is short, a large result fails only its own request" {
   })
 }
 
+test "a relay that's short of memory from the start exits, and loses nothing" {
+  with_cluster(() => {
+    expect_read("ann orders", "east", needs: 0, at: 80)
+    kill()
+    runtime.simulate_memory_shortage(true)
+    ended = scenarios.run_command("--listen=127.0.0.1:8090")
+    expect ended.exit_code == 2 and ended.stdout == "" and ended.stderr.contains("STET_MEMORY")
+
+    runtime.simulate_memory_shortage(false)
+    start([])
+    hang_up_everyone()
+    connect_cluster()
+    expect_read("ann orders", "east", needs: 80, at: 80)
+  })
+}
+
 test "a malformed line ends an app's or an administrator's connection" {
   with_cluster(() => {
     (connection, line) = each(("app", "READ ann orders"), ("app", "PAUSE east"), ("admin", "PAUSE"))

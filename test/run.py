@@ -90,13 +90,15 @@ class Connection:
 class Worker:
     """A pretend database, whose log grows by one each microsecond.
 
-    It echoes each query, except that `fill N` gets a line of N bytes.
+    It echoes each query, except that `fill N` gets a line of N bytes. With `at`, it stays there.
     """
 
-    def __init__(self, name):
-        self.name, self.jobs = name, 0
+    def __init__(self, name, at=None):
+        self.name, self.at, self.jobs, self.last_mark = name, at, 0, None
 
     def position(self):
+        if self.at is not None:
+            return self.at
         return int((time.monotonic() + 1 - LAGS.get(self.name, 0)) * 1e6)
 
     async def join(self):
@@ -111,8 +113,8 @@ class Worker:
 
     async def serve(self):
         while line := await self.connection.receive():
-            _, job_id, _, query = line.split(" ", 3)
-            self.jobs += 1
+            _, job_id, mark, query = line.split(" ", 3)
+            self.jobs, self.last_mark = self.jobs + 1, int(mark)
             start = f"ANSWER {job_id} {self.position()} "
             is_fill = query.startswith("fill ")
             self.connection.send(start.ljust(int(query[5:]), "x") if is_fill else start + query)
@@ -330,9 +332,7 @@ async def check_long_wait():
     names = ["main"] + [long_name(number) for number in range(7)]
     relay = start_relay(names, options=["--wait=1h"], STET_MEMORY="64M", DATA="long-wait")
     try:
-        workers = [await Worker(name).join() for name in names]
-        for worker in workers:
-            worker.position = lambda: 0  # so that no read has a mark to save
+        workers = [await Worker(name, at=0).join() for name in names]  # No mark is saved at 0.
 
         async def run_app(app):
             for number in range(5_000):
