@@ -7,9 +7,13 @@ import asyncio
 import contextlib
 import itertools
 import os
+import random
 import subprocess
 
-from run import COMMAND, LAGS, MOST_TABLES, Worker, long_name, open_app, run, tokens
+from run import (
+    COMMAND, LAGS, MAX_ANSWER, MOST_TABLES, Connection, Worker, long_name, open_app, run, token,
+    tokens,
+)
 
 
 @contextlib.asynccontextmanager
@@ -75,7 +79,54 @@ async def check_less_memory():
         await check_mark(workers, longest_names(0), 100)
 
 
+def drawn_names(seed, name_size):
+    """Each caller has the same 256 tables. Short names in no order are the hardest to pack."""
+    draw = random.Random(seed)
+    tables = ",".join(f"{number:x}".ljust(name_size, "x") for number in draw.sample(range(256), 256))
+    step = draw.getrandbits(32) | 1
+    return lambda number: f"{number * step % 2**32:x}".ljust(name_size, "x") + f" {tables}"
+
+
+async def check_serves(workers, caller_and_tables, mark):
+    """An administrator is served, and so is a known caller, even with the largest results."""
+    await check_mark(workers, caller_and_tables, mark)
+    app = await open_app()
+    for verb in ["WRITE", "READ"]:
+        reply = await app.ask(f"{verb} {caller_and_tables} fill {MAX_ANSWER}")
+        assert reply.startswith("OK ") and len(reply) > MAX_ANSWER - 64, reply[:64]
+
+    admin = await Connection.open(f"ADMIN {token('admin')}")
+    assert await admin.ask("PAUSE west") == "OK paused"
+    assert await admin.ask("RESUME west") == "OK serving"
+    assert await admin.ask("STATUS") == f"OK {len(LAGS)}"
+    for _ in LAGS:
+        assert " serving " in await admin.receive()
+
+
+async def check_every_limit(seed, name_size, megabytes):
+    """The limit that the marks grew under is enough. So is any other that the relay starts with."""
+    data = f"limits-{seed}"
+    async with cluster(data, megabytes, at=100):
+        known = await fill(drawn_names(seed, name_size))
+
+    async def starts_with(limit):
+        async with cluster(data, limit, at=100) as workers:
+            if workers:
+                await check_serves(workers, known[0], 100)
+            return bool(workers)
+
+    # This closes in on the lowest limit that it starts with, where it has the least to spare.
+    too_low, enough = 8, megabytes
+    assert await starts_with(enough) and not await starts_with(too_low)
+    while enough - too_low > 1:
+        middle = (too_low + enough) // 2
+        too_low, enough = (too_low, middle) if await starts_with(middle) else (middle, enough)
+    assert await starts_with(megabytes)
+
+
 def main():
+    run(check_every_limit(seed=0, name_size=128, megabytes=64))
+    run(check_every_limit(seed=1, name_size=1, megabytes=64))
     run(check_less_memory())
 
 
