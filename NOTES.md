@@ -14,6 +14,8 @@ None.
 5. A read goes to a copy whenever one is fresh enough, and waits only briefly for one that isn't.
 6. A preview changes nothing, and accounts for every recent read. Keeping track for it never delays
    or reroutes a read.
+7. A relay that says `listening` has the memory to serve its workers, an administrator and the
+   callers that it knows. The limit that the marks grew under is always enough.
 
 ## Other rules
 - An app is trusted to name its callers, and the same name is the same caller in every app. Callers'

@@ -24,8 +24,11 @@ relay won't start without it. There's no TLS, so keep the relay on a private net
 
 Marks are kept in memory too. `STET_MEMORY` sets the limit, which should be at least `64M`. New
 marks stop 16 MiB short of 70% of it, which leaves room for about eight of the largest results at
-once. A result of over 64 KiB that doesn't fit fails its own request. Don't lower the limit once the
-marks have grown: if they take three quarters of it, the relay starts, but can't serve.
+once. A result of over 64 KiB that doesn't fit fails its own request.
+
+The relay starts only if the marks that it has loaded are 8 MiB short of 70% of the limit, which
+leaves room for the largest result. Otherwise it exits with code 2 before it says `listening`, names
+`STET_MEMORY`, and loses nothing.
 
 There's room for one connection for each 4 MB, as far as the limit on open files allows. One is kept
 for each worker and two are spare, so that an administrator can get in. Apps may have the rest,
@@ -179,4 +182,5 @@ waits, the length of waits and their defaults, sharing the load, when a copy is 
 disk. test/run.py fills a relay that has 64 MB, and checks that six known callers at a time carry on
 with the largest requests and results, before and after a restart. It also checks that apps can't
 crowd out the workers, by taking every connection or by leaving their results unread.
-slow/large_memory.py repeats that last check with 192 MB.
+slow/large_memory.py repeats that last check with 192 MB. test/restarts.py fills the marks, and checks
+that the relay starts with the same limit, and serves at the lowest one that it starts with.

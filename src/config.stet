@@ -39,7 +39,10 @@ pub fn load(timing: Timing, max_connections: Int) -> Config {
 
   max_apps = max_connections - worker_tokens.names().size - spare_connections
   if max_apps < 1 {
-    fail server_config.exit_error(2, "the limits on memory and open files leave no room for apps")
+    fail server_config.exit_error(
+      2,
+      "STET_MEMORY or the limit on open files leaves no room for apps",
+    )
   }
 
   app_tokens = server_config.tokens_from_env("APP_TOKENS")

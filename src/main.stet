@@ -42,8 +42,8 @@ fn run_listener(address: net.Address, relay_config: Config) {
   if not has_listened { tasks.quit(1) }
 }
 
-// The exit code is 2 for a bad setting, 3 if the data is in use, 4 if it's damaged, and 1 for any
-// other failure.
+// The exit code is 2 for a bad setting or too little memory, 3 if the data is in use, 4 if it's
+// damaged, and 1 for any other failure.
 fn main() {
   system.private_file_modes()  // so that this machine's other users can't read what it saves
   Options { listen: address, wait, timeout, silence } = cli.read<Options>("relay")
@@ -51,6 +51,7 @@ fn main() {
     config.load(Timing { wait, timeout, silence }, talk.options.effective_max_connections())
   reads = History(wait, memory.max_followed_reads(relay_config.copies))
   with saved_state.Store = database.open(), Board = switchboard.new(Clock.now(), reads) {
+    memory.check_room_to_serve()
     database.upkeep().run(() => run_listener(address, relay_config))
   }
 }

@@ -372,6 +372,7 @@ def check_no_room_for_apps():
     settings = os.environ | tokens(workers) | {"STET_MEMORY": "64M"}
     ended = subprocess.run(COMMAND, env=settings, capture_output=True, timeout=10)
     assert ended.returncode == 2 and b"no room for apps" in ended.stderr, ended
+    assert b"STET_MEMORY" in ended.stderr, ended
 
 
 async def check_comings_and_goings(seed):
