@@ -124,10 +124,37 @@ async def check_every_limit(seed, name_size, megabytes):
     assert await starts_with(megabytes)
 
 
+async def read_all(known):
+    """Each known caller reads again, eight at a time."""
+    callers = iter(known)
+
+    async def run_app(app):
+        for caller_and_tables in callers:
+            reply = await app.ask(f"READ {caller_and_tables} q")
+            assert reply.startswith("OK "), reply
+        await app.close()
+
+    await asyncio.gather(*[run_app(await open_app()) for _ in range(8)])
+
+
+async def check_longer_positions():
+    """A mark takes more memory as its position gets longer, even with no new callers."""
+    async with cluster("longer", 64, at=100) as workers:
+        known = await fill(drawn_names(0, name_size=1))
+        for worker in workers:
+            worker.at = 1 << 50
+        await asyncio.sleep(0.1)
+        await read_all(known)
+    async with cluster("longer", 64, at=1 << 50) as workers:
+        assert workers, "the limit that the marks grew under wasn't enough"
+        await check_serves(workers, known[0], 1 << 50)
+
+
 def main():
     run(check_every_limit(seed=0, name_size=128, megabytes=64))
     run(check_every_limit(seed=1, name_size=1, megabytes=64))
     run(check_less_memory())
+    run(check_longer_positions())
 
 
 if __name__ == "__main__":
