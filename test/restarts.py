@@ -15,6 +15,8 @@ from run import (
     tokens,
 )
 
+LAST_POSITION = 2**64 - 1
+
 
 @contextlib.asynccontextmanager
 async def cluster(data, megabytes, at):
@@ -103,27 +105,6 @@ async def check_serves(workers, caller_and_tables, mark):
         assert " serving " in await admin.receive()
 
 
-async def check_every_limit(seed, name_size, megabytes):
-    """The limit that the marks grew under is enough. So is any other that the relay starts with."""
-    data = f"limits-{seed}"
-    async with cluster(data, megabytes, at=100):
-        known = await fill(drawn_names(seed, name_size))
-
-    async def starts_with(limit):
-        async with cluster(data, limit, at=100) as workers:
-            if workers:
-                await check_serves(workers, known[0], 100)
-            return bool(workers)
-
-    # This closes in on the lowest limit that it starts with, where it has the least to spare.
-    too_low, enough = 8, megabytes
-    assert await starts_with(enough) and not await starts_with(too_low)
-    while enough - too_low > 1:
-        middle = (too_low + enough) // 2
-        too_low, enough = (too_low, middle) if await starts_with(middle) else (middle, enough)
-    assert await starts_with(megabytes)
-
-
 async def read_all(known):
     """Each known caller reads again, eight at a time."""
     callers = iter(known)
@@ -137,24 +118,38 @@ async def read_all(known):
     await asyncio.gather(*[run_app(await open_app()) for _ in range(8)])
 
 
-async def check_longer_positions():
-    """A mark takes more memory as its position gets longer, even with no new callers."""
-    async with cluster("longer", 64, at=100) as workers:
-        known = await fill(drawn_names(0, name_size=1))
+async def check_every_limit(seed, name_size, megabytes):
+    """The limit that the marks grew under is enough. So is any other that the relay starts with.
+
+    A longer position takes more memory, so the marks go from the shortest to the longest.
+    """
+    data = f"limits-{seed}"
+    async with cluster(data, megabytes, at=100) as workers:
+        known = await fill(drawn_names(seed, name_size))
         for worker in workers:
-            worker.at = 1 << 50
-        await asyncio.sleep(0.1)
+            worker.at = LAST_POSITION
         await read_all(known)
-    async with cluster("longer", 64, at=1 << 50) as workers:
-        assert workers, "the limit that the marks grew under wasn't enough"
-        await check_serves(workers, known[0], 1 << 50)
+
+    async def starts_with(limit):
+        async with cluster(data, limit, at=LAST_POSITION) as workers:
+            if workers:
+                await check_serves(workers, known[0], LAST_POSITION)
+            return bool(workers)
+
+    # This closes in on the lowest limit that it starts with, where it has the least to spare.
+    too_low, enough = 8, megabytes
+    assert await starts_with(enough), "the limit that the marks grew under isn't enough"
+    assert not await starts_with(too_low)
+    while enough - too_low > 1:
+        middle = (too_low + enough) // 2
+        too_low, enough = (too_low, middle) if await starts_with(middle) else (middle, enough)
+    assert await starts_with(megabytes)
 
 
 def main():
-    run(check_every_limit(seed=0, name_size=128, megabytes=64))
-    run(check_every_limit(seed=1, name_size=1, megabytes=64))
+    for seed, name_size in enumerate([128, 16, 1]):
+        run(check_every_limit(seed, name_size, megabytes=64))
     run(check_less_memory())
-    run(check_longer_positions())
 
 
 if __name__ == "__main__":
