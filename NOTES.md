@@ -1,7 +1,14 @@
 # Notes
 
 ## Open questions
-None.
+- **How much room should full marks keep for the log to grow?** They keep 8 bytes each, which costs
+  up to a third of the marks that used to fit. If nearly all the marks of a full relay, with very
+  short names, move on by far more than ten thousand times, they can still outgrow their limit, and
+  it has to be raised. Room for any position would halve what fits, and then marks that were filled
+  at `160M` could start with `96M`, which the owner has ruled out.
+- **May marks that an earlier version filled be refused at their old limit?** They can be, since
+  they kept no such room. It was seen at `512M` with very short names, and not at `160M`. The
+  earlier version started on them, but had no room for any result of over 64 KiB.
 
 ## Rules that must always hold
 1. I never read a table from a point earlier than one I've already written or seen there, on any
@@ -55,8 +62,9 @@ None.
   A preview starts from nothing after a restart.
 - A preview counts every read that was routed, even one that then failed, but not one that got
   `busy` or `full` first. Reads are counted by the second, so one may drop out after 59 seconds.
-- When memory is within 16 MiB of 70% full, a request for a new caller or table gets `full`, and the
-  others carry on. Results that are under way count too, until their apps have taken them.
+- When memory is within 16 MiB of 70% full, or within 8 MiB and 8 bytes for each mark, a request for
+  a new caller or table gets `full`, and the others carry on. Results that are under way count too,
+  until their apps have taken them.
 - When it's within 6 MiB, a worker's line of over 64 KiB fails its own request: a read with
   `try_later`, and a write with `unknown`. The worker stays connected.
 - A line may end in CR LF, so a query or a result loses a CR that's its last byte.

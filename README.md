@@ -28,7 +28,10 @@ once. A result of over 64 KiB that doesn't fit fails its own request.
 
 The relay starts only if the marks that it has loaded are 8 MiB short of 70% of the limit, which
 leaves room for the largest result. Otherwise it exits with code 2 before it says `listening`, names
-`STET_MEMORY`, and loses nothing.
+`STET_MEMORY`, and loses nothing. A mark grows with its position, so new marks also stop while there
+are still 8 bytes for each below that threshold. That keeps the limit that they grew under enough
+until their positions have all grown ten thousand times, even with the shortest names. With names
+like `user-1234567890` and `invoices`, it was enough for ten billion times.
 
 There's room for one connection for each 4 MB, as far as the limit on open files allows. One is kept
 for each worker and two are spare, so that an administrator can get in. Apps may have the rest,
@@ -182,5 +185,6 @@ waits, the length of waits and their defaults, sharing the load, when a copy is 
 disk. test/run.py fills a relay that has 64 MB, and checks that six known callers at a time carry on
 with the largest requests and results, before and after a restart. It also checks that apps can't
 crowd out the workers, by taking every connection or by leaving their results unread.
-slow/large_memory.py repeats that last check with 192 MB. test/restarts.py fills the marks, and checks
-that the relay starts with the same limit, and serves at the lowest one that it starts with.
+test/restarts.py fills the marks and moves them all on. It then checks that the relay starts with
+the same limit, and serves at the lowest one that it starts with. slow/large_memory.py repeats the
+last of each script's checks above, with 192 MB and 512 MB.

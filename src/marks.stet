@@ -44,6 +44,8 @@ fn Marks.get(self, caller: Caller, table_name: TableName) -> Mark {
   @rows.get((caller, table_name)) else Mark {}
 }
 
+pub fn Marks.count(self) -> Size { @rows.size() }
+
 pub fn Marks.has_all(self, caller: Caller, tables: [TableName]) -> Bool {
   claim result == every name in tables { @has(caller, name) }
 

@@ -24,9 +24,16 @@ pub fn check_room_to_serve() {
   }
 }
 
-// Marks are never freed, so they have to leave room for the results that are under way.
-pub fn has_room_for_marks() -> Bool {
-  server_config.has_memory_for_growth(for_reading + for_results)
+// A mark grows by up to 3 bytes each time its position gets 128 times larger, and may take a byte
+// more once it has been loaded again. test/restarts.py measures how far this goes.
+const growth_per_mark = 8
+
+// Marks are never freed, so they have to leave room for the results that are under way, and for the
+// relay to start again after they've all grown.
+pub fn has_room_for_marks(count: Size) -> Bool {
+  server_config.has_memory_for_growth(
+    max(for_reading + for_results, for_serving + count * growth_per_mark)
+  )
 }
 
 // This only sees the results that are under way while they're Frozen, so don't copy a large one.

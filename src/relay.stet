@@ -27,7 +27,7 @@ fn open(request: Request) -> Ticket {
   }
 
   // New marks stop while there's still memory to serve the callers that the relay knows.
-  if not memory.has_room_for_marks()
+  if not memory.has_room_for_marks(database.state().marks.count())
       and not database.state().marks.has_all(request.caller, request.tables) {
     fail Refusal.full
   }

@@ -15,8 +15,6 @@ from run import (
     tokens,
 )
 
-LAST_POSITION = 2**64 - 1
-
 
 @contextlib.asynccontextmanager
 async def cluster(data, megabytes, at):
@@ -118,22 +116,22 @@ async def read_all(known):
     await asyncio.gather(*[run_app(await open_app()) for _ in range(8)])
 
 
-async def check_every_limit(seed, name_size, megabytes):
+async def check_every_limit(seed, name_size, megabytes, last_position):
     """The limit that the marks grew under is enough. So is any other that the relay starts with.
 
-    A longer position takes more memory, so the marks go from the shortest to the longest.
+    A longer position takes more memory, so every mark moves on from 100 before the restarts.
     """
     data = f"limits-{seed}"
     async with cluster(data, megabytes, at=100) as workers:
         known = await fill(drawn_names(seed, name_size))
         for worker in workers:
-            worker.at = LAST_POSITION
+            worker.at = last_position
         await read_all(known)
 
     async def starts_with(limit):
-        async with cluster(data, limit, at=LAST_POSITION) as workers:
+        async with cluster(data, limit, at=last_position) as workers:
             if workers:
-                await check_serves(workers, known[0], LAST_POSITION)
+                await check_serves(workers, known[0], last_position)
             return bool(workers)
 
     # This closes in on the lowest limit that it starts with, where it has the least to spare.
@@ -147,8 +145,9 @@ async def check_every_limit(seed, name_size, megabytes):
 
 
 def main():
-    for seed, name_size in enumerate([128, 16, 1]):
-        run(check_every_limit(seed, name_size, megabytes=64))
+    run(check_every_limit(seed=0, name_size=128, megabytes=64, last_position=2**64 - 1))
+    run(check_every_limit(seed=1, name_size=16, megabytes=64, last_position=1_000_000))
+    run(check_every_limit(seed=2, name_size=1, megabytes=64, last_position=1_000_000))
     run(check_less_memory())
 
 

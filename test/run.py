@@ -423,8 +423,8 @@ async def check_load_and_restart():
         relay.kill()
 
 
-def run(check):
-    asyncio.run(asyncio.wait_for(check, 100))
+def run(check, seconds=100):
+    asyncio.run(asyncio.wait_for(check, seconds))
 
 
 def main():
