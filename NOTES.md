@@ -15,7 +15,8 @@
    connection, even if the relay has restarted.
 2. A write to one table never holds up reads of another.
 3. A copy that I've paused gets no new requests until I resume it, even if it dials in again or the
-   relay restarts. Once I'm told `OK paused`, no caller is waiting for it.
+   relay restarts. Once I'm told `OK paused`, no caller is waiting for it. I can pause and resume
+   even when the store is full.
 4. My write goes only to the main worker, and at most once. If nobody knows whether it happened, I'm
    told so, and my later reads still can't miss it.
 5. A read goes to a copy whenever one is fresh enough, and waits only briefly for one that isn't.

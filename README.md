@@ -162,7 +162,8 @@ Proved, taking the libraries' word for their tables and saves:
   can only raise its worker's position.
 - **Pauses.** The saved pauses are read again for each job, and a copy that they show as paused is
   handed no job, even a queued one. Only the code for `PAUSE` and `RESUME` calls the function that
-  ends a pause, and a change to one copy's pause leaves the others' alone.
+  ends a pause, and a change to one copy's pause leaves the others' alone. Both commands mark their
+  change as one that may use the store's reserve when it's full. How far that goes is up to the store.
 - **Writes.** A write is queued at most once, and only for the main worker. From then on its only
   refusal is `unknown`.
 - **Queues.** A job leaves its worker's queue when it's sent, or when its request ends. A write

@@ -60,6 +60,11 @@ fn status_line(board: Switchboard, saved: State, name: WorkerName) -> Text {
 
 // A copy needn't be connected, since it may be stopped for its maintenance.
 fn set_paused(name: WorkerName, is_paused: Bool, config: Config) -> Text {
+  // The change may use the store's reserve. No test can show that, since a simulated shortage of
+  // memory or disk leaves no reserve.
+  claim before State.pause(_, _, _) { saved_state.Tx.allow_when_full called }
+  claim before State.resume(_, _) { saved_state.Tx.allow_when_full called }
+
   if not config.copies.has(name) { fail Refusal.no_such_copy }
   database.change(rules.no_caller(), (state, tx) => {
     tx.allow_when_full()

@@ -79,6 +79,19 @@ async def check_less_memory():
         await check_mark(workers, longest_names(0), 100)
 
 
+async def check_pause_when_full():
+    async with cluster("pause", 64, at=100):
+        await fill(longest_names)
+        admin = await Connection.open(f"ADMIN {token('admin')}")
+        assert await admin.ask("PAUSE east") == "OK paused"
+    async with cluster("pause", 64, at=100):
+        await fill(longest_names)
+        admin = await Connection.open(f"ADMIN {token('admin')}")
+        assert await admin.ask("STATUS") == f"OK {len(LAGS)}"
+        assert "east paused position=100 lag=0 load=0" in [await admin.receive() for _ in LAGS]
+        assert await admin.ask("RESUME east") == "OK serving"
+
+
 def drawn_names(seed, name_size):
     """Each caller has the same 256 tables. Short names in no order are the hardest to pack."""
     draw = random.Random(seed)
@@ -149,6 +162,7 @@ def main():
     run(check_every_limit(seed=1, name_size=16, megabytes=64, last_position=1_000_000))
     run(check_every_limit(seed=2, name_size=1, megabytes=64, last_position=1_000_000))
     run(check_less_memory())
+    run(check_pause_when_full())
 
 
 if __name__ == "__main__":
