@@ -18,7 +18,7 @@ from run import (
 
 @contextlib.asynccontextmanager
 async def cluster(data, megabytes, at):
-    """Yields a relay's workers, all at one position, or None if it rightly says that it won't start."""
+    """Yields a relay's workers, all at one position, or None if it lacks the memory to start."""
     settings = os.environ | tokens(LAGS) | {"DATA": data, "STET_MEMORY": f"{megabytes}M"}
     with open(f"{data}.log", "w+") as log:
         relay = subprocess.Popen(COMMAND, env=settings, stdout=subprocess.PIPE, stderr=log)
@@ -32,7 +32,8 @@ async def cluster(data, megabytes, at):
             else:
                 assert relay.wait() == 2 and relay.stdout.read() == b""
                 log.seek(0)
-                assert "STET_MEMORY" in log.readlines()[-1]
+                messages = [line for line in log if not line.startswith(" ")]  # not the call stack
+                assert "STET_MEMORY" in messages[-1], messages
                 yield None
         finally:
             for worker in workers:
@@ -95,7 +96,8 @@ async def check_pause_when_full():
 def drawn_names(seed, name_size):
     """Each caller has the same 256 tables. Short names in no order are the hardest to pack."""
     draw = random.Random(seed)
-    tables = ",".join(f"{number:x}".ljust(name_size, "x") for number in draw.sample(range(256), 256))
+    order = draw.sample(range(256), 256)
+    tables = ",".join(f"{number:x}".ljust(name_size, "x") for number in order)
     step = draw.getrandbits(32) | 1
     return lambda number: f"{number * step % 2**32:x}".ljust(name_size, "x") + f" {tables}"
 
