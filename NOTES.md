@@ -35,8 +35,8 @@
   its turn longer than `--timeout` gets `busy`.
 - Later requests may pass one that's waiting, until the earlier ones on its tables have ended. From
   then on, only reads may pass it, and only while it waits for a write or for a copy.
-- An answer that moves a mark is shown only once the mark is on disk. All saves share one journal, so
-  a slow disk slows both reads and writes. If the save fails, a read gets `storage`, but a write
+- An answer that moves a mark is shown only once the mark is on disk. All saves share one journal,
+  so a slow disk slows both reads and writes. If the save fails, a read gets `storage`, but a write
   that has been answered is still confirmed.
 - After a write whose position was never saved, that caller reads those tables only from the main
   worker, until it has answered once.
@@ -47,8 +47,8 @@
 - A write that was never sent leaves its tables in doubt too, if the main worker left while it was
   being saved or was queued, or it timed out in the queue.
 - A worker that keeps reporting isn't dropped for a job that it hasn't answered.
-- A read doesn't wait if no copy is serving. It gets `unavailable` if it then has no main worker, and
-  so does a write.
+- A read doesn't wait if no copy is serving. It gets `unavailable` if it then has no main worker,
+  and so does a write.
 - A read whose worker leaves, or answers from the past, moves on to one that it hasn't tried. A read
   that times out isn't tried again. Its late answer goes to no app, but can raise its worker's
   position, and a hung copy may still find that job on its connection after `OK paused`.

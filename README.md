@@ -163,7 +163,8 @@ Proved, taking the libraries' word for their tables and saves:
 - **Pauses.** The saved pauses are read again for each job, and a copy that they show as paused is
   handed no job, even a queued one. Only the code for `PAUSE` and `RESUME` calls the function that
   ends a pause, and a change to one copy's pause leaves the others' alone. Both commands mark their
-  change as one that may use the store's reserve when it's full. How far that goes is up to the store.
+  change as one that may use the store's reserve when it's full. How far that goes is up to the
+  store.
 - **Writes.** A write is queued at most once, and only for the main worker. From then on its only
   refusal is `unknown`.
 - **Queues.** A job leaves its worker's queue when it's sent, or when its request ends. A write
@@ -182,10 +183,10 @@ it passes an answer just if it would do for every table in the request.
 
 The rest is only tested, on a simulated network and disk, against plain models, and on real sockets.
 That includes the rest of parsing, sign-in, matching answers to requests, waking a request that
-waits, the length of waits and their defaults, sharing the load, when a copy is draining, and surviving crashes and a full
-disk. test/run.py fills a relay that has 64 MB, and checks that six known callers at a time carry on
-with the largest requests and results, before and after a restart. It also checks that apps can't
-crowd out the workers, by taking every connection or by leaving their results unread.
-test/restarts.py fills the marks and moves them all on. It then checks that the relay starts with
-the same limit, and serves at the lowest one that it starts with. slow/large_memory.py repeats the
-last of each script's checks above, with 192 MB and 512 MB.
+waits, the length of waits and their defaults, sharing the load, when a copy is draining, and
+surviving crashes and a full disk. test/run.py fills a relay that has 64 MB, and checks that six
+known callers at a time carry on with the largest requests and results, before and after a restart.
+It also checks that apps can't crowd out the workers, by taking every connection or by leaving their
+results unread. test/restarts.py fills the marks and moves them all on. It then checks that the
+relay starts with the same limit, and serves at the lowest one that it starts with.
+slow/large_memory.py repeats the last of each script's checks above, with 192 MB and 512 MB.

@@ -11,7 +11,7 @@ pub const max_small_result_size = 64 << 10
 const for_reading = 6 << 20
 const for_results = 10 << 20
 
-// A start needs less room than new marks do, so the limit that they grew under is always enough.
+// A start has to need less room than new marks do, or a full relay couldn't be restarted.
 const for_serving = for_reading + (2 << 20)  // for the largest result, and a little more
 
 // Call this once the marks are loaded.
@@ -19,7 +19,7 @@ pub fn check_room_to_serve() {
   if not server_config.has_memory_for_growth(for_serving) {
     fail server_config.exit_error(
       2,
-      "STET_MEMORY is too low to serve the callers that the relay knows: their marks have to stay 8 MiB short of 70% of it",
+      "STET_MEMORY is too low: the saved marks have to stay 8 MiB short of 70% of it",
     )
   }
 }
