@@ -1,18 +1,13 @@
 # Notes
 
 ## Open questions
-- **How much room should full marks keep for the log to grow?** They keep 8 bytes each, which costs
-  up to a third of the marks that used to fit. If nearly all the marks of a full relay, with very
-  short names, move on by far more than ten thousand times, they can still outgrow their limit, and
-  it has to be raised. Room for any position would halve what fits, and then marks that were filled
-  at `160M` could start with `96M`, which the owner has ruled out.
-- **May marks that an earlier version filled be refused at their old limit?** They can be, since
-  they kept no such room. It was seen at `512M` with very short names, and not at `160M`. The
-  earlier version started on them, but had no room for any result of over 64 KiB.
+There are none.
 
 ## Rules that must always hold
 1. I never read a table from a point earlier than one I've already written or seen there, on any
-   connection, even if the relay has restarted.
+   connection, even if the relay has restarted. The positions in one stretch are the same point for
+   that table. So while the workers report truthfully, I never read a table from before a change to
+   it that I've written or seen, whatever order their reports come in and whatever gaps they leave.
 2. A write to one table never holds up reads of another.
 3. A copy that I've paused gets no new requests until I resume it, even if it dials in again or the
    relay restarts. Once I'm told `OK paused`, no caller is waiting for it. I can pause and resume
@@ -23,7 +18,10 @@
 6. A preview changes nothing, and accounts for every recent read. Keeping track for it never delays
    or reroutes a read.
 7. A relay that says `listening` has the memory to serve its workers, an administrator and the
-   callers that it knows. The limit that the marks grew under is always enough.
+   callers that it knows. The limit that the marks grew under is enough, for as much growth of the
+   log as README.md says.
+8. A `QUIET` report never moves a mark, settles a doubt, makes a read need more than its marks, or
+   affects what a read of other tables needs. With no reports, a read needs just its marks.
 
 ## Other rules
 - An app is trusted to name its callers, and the same name is the same caller in every app. Callers'
@@ -56,18 +54,32 @@
   `unknown`.
 - A worker's latest `AT` counts even if it's lower, and an answer can only raise its position. `lag`
   is measured from the furthest worker that's connected.
+- A `QUIET` report counts up to its sender's position as it arrives. The rest isn't kept for when
+  the sender gets there, and a stretch stays as it is if its sender later goes back.
+- Stretches that only lie side by side, such as 100 to 120 and 121 to 140, aren't joined, since the
+  table may have changed between them. The later one is kept, even if it's the shorter.
+- A table keeps its place among the 1,024 that have stretches until the relay restarts. A table
+  that's listed twice in a report counts once.
+- A read's need is worked out each time it's routed. Its job carries that need and its answer is
+  judged by it, whatever is reported meanwhile. A write's job carries the whole mark.
 - A worker has one connection at a time. A copy can be paused while it's offline, and every copy can
   be paused at once. The main worker can't be.
-- In a preview, a copy was fresh enough in time if it had the read's marks at any point in the wait,
+- In a preview, a copy was fresh enough in time if it met the read's need at any point in the wait,
   even if it then went back or left. Reads that don't divide evenly go to the first copies by name.
   A preview starts from nothing after a restart.
+- A read that waits for a copy is first routed when that wait ends. So a preview allows for the
+  reports that came while it really waited, and for none after that.
 - A preview counts every read that was routed, even one that then failed, but not one that got
   `busy` or `full` first. Reads are counted by the second, so one may drop out after 59 seconds.
 - When memory is within 16 MiB of 70% full, or within 8 MiB and 8 bytes for each mark, a request for
   a new caller or table gets `full`, and the others carry on. Results that are under way count too,
   until their apps have taken them.
-- When it's within 6 MiB, a worker's line of over 64 KiB fails its own request: a read with
-  `try_later`, and a write with `unknown`. The worker stays connected.
+- When it's within 6 MiB, a worker's answer of over 64 KiB fails its own request: a read with
+  `try_later`, and a write with `unknown`. The worker stays connected. A `QUIET` report is read as
+  usual, however short memory is.
+- Full marks keep 8 bytes each for the log to grow. If nearly all of them, with very short names,
+  move on by far more than ten thousand times, the limit has to be raised.
+- Marks that an earlier version filled kept no such room, and may need a higher limit.
 - A line may end in CR LF, so a query or a result loses a CR that's its last byte.
 - A line that's malformed or too long ends its connection, and so do ten idle minutes.
 - After SIGTERM, new requests get `try_later`, and those under way have two seconds to finish.
