@@ -75,8 +75,8 @@ There are none.
   a new caller or table gets `full`, and the others carry on. Results that are under way count too,
   until their apps have taken them.
 - When it's within 6 MiB, a worker's answer of over 64 KiB fails its own request: a read with
-  `try_later`, and a write with `unknown`. The worker stays connected. A `QUIET` report is read as
-  usual, however short memory is.
+  `try_later`, and a write with `unknown`. The worker stays connected. A `QUIET` report that's as
+  long is still read.
 - Full marks keep 8 bytes each for the log to grow. If nearly all of them, with very short names,
   move on by far more than ten thousand times, the limit has to be raised.
 - Marks that an earlier version filled kept no such room, and may need a higher limit.

@@ -28,6 +28,9 @@ fn run(command: AdminCommand, config: Config) -> Text {
     :pause(name) => set_paused(name, true, config)
     :resume(name) => set_paused(name, false, config)
     :preview(plan) => listing(preview(plan, config))
+    :tables => listing(shared_state.read(Board, board => {
+      board.stretches.list().map(((name, stretch)) => "{name} from={stretch.from} to={stretch.to}")
+    }))
     :status => {
       saved = database.state()
       listing(shared_state.read(Board, board => {
@@ -39,7 +42,7 @@ fn run(command: AdminCommand, config: Config) -> Text {
 
 fn all_workers(config: Config) -> List<WorkerName> { [main_worker] + config.copies }
 
-fn listing(lines: [Text]) -> Text { "OK {lines.size}\n{lines.join("\n")}\n" }
+fn listing(lines: [Text]) -> Text { "OK {lines.size}\n{lines.map(line => "{line}\n").join("")}" }
 
 // A copy that's draining has been paused, and a caller is still waiting for one of its answers.
 type Condition = serving | draining | paused | offline

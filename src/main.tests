@@ -998,6 +998,75 @@ test "a preview leaves a read that was in doubt with the main worker" {
   })
 }
 
+// ## Reports of quiet tables
+
+// Runs a scene in which ann has seen `orders` and `products` at 200, where the main worker is. East
+// is at 150.
+fn with_lagging_copy(scene: fn()) {
+  with_relay("--wait=1s --silence=1h", () => {
+    sign_in_admin()
+    sign_in_app("app")
+    join("main", 200)
+    expect_read("ann orders,products", "main", needs: 0, at: 200)
+    wait(2s)
+    join("east", 150)
+    scene()
+  })
+}
+
+// Checks every byte of the reply to TABLES.
+fn expect_stretches(reply: Str) { expect write_bytes("admin", "TABLES\n", 1s).bytes() == reply }
+
+test "a report counts only up to its sender's position, and outlasts its connection" {
+  with_lagging_copy(() => {
+    for report in ["100 120 products", "121 140 products"] { tell("main", "QUIET {report}") }
+    expect ask("admin", "PAUSE east") == "OK paused"
+    for report in ["90 110 users,products", "130 900 products", "170 180 stock", "150 160 users"] {
+      tell("east", "QUIET {report}")
+    }
+
+    stretches = "OK 2\nproducts from=121 to=150\nusers from=90 to=110\n"
+    expect_stretches(stretches)
+    expect status()[2] == "east paused position=150 lag=50 load=0"
+
+    scenarios.close("east")
+    wait(10ms)
+    expect_stretches(stretches)
+  })
+}
+
+test "stretches are listed in byte order of their lower-case names" {
+  with_lagging_copy(() => {
+    tell("main", "QUIET 7 7 one-position")
+    tell("main", "QUIET 1 2 B,a9,_,a10,A")
+    lines = ["_", "a", "a10", "a9", "b"].map(name => "{name} from=1 to=2\n")
+    expect_stretches("OK 5\n{lines.join("")}")
+  })
+}
+
+test "a malformed report ends its connection, and records nothing" {
+  with_lagging_copy(() => {
+    too_many = List.filled_by(257, index => "t{index}").join(",")
+    report = each("200 100 products", "100 200", "100 200 products,", "100 200 {too_many}")
+    reply = write_bytes("main", "QUIET {report}\n", 1s)
+    expect reply.bytes() == "ERR bad\n" and reply.is_closed()
+    expect_stretches("OK 0\n")
+  })
+}
+
+// This shortage is past the 75% at which no row can be added, even a request's. The relay stays
+// below that, and test/run.py adds new stretches while the marks are full.
+test "when memory is too short for a large result, a long report is still read" {
+  with_lagging_copy(() => {
+    tell("main", "QUIET 90 100 products")
+    runtime.simulate_memory_shortage(true)
+    tables = "products,".repeat(8_000)
+    expect write_bytes("main", "QUIET 100 200 {tables}products\n", 1s).bytes() == ""
+    expect_stretches("OK 1\nproducts from=90 to=200\n")
+    expect ask("main", "QUIET 100 200 {tables}") == "ERR bad"
+  })
+}
+
 // ## Failures
 
 fn hang_up_everyone() {

@@ -1,15 +1,25 @@
 // The lines that the relay reads and sends. Each parser returns none for a line that isn't valid.
 import ./names { Caller, Position, RequestId, TableName, WorkerName }
+import ./stretches { Stretch }
 import ./switchboard { Answer, Job, Kind, Payload, Request }
 
-const max_tables = 256  // in one request
+const max_tables = 256  // in one request or report
+const quiet_prefix = "QUIET "
 
 // The first line of a connection.
 pub type Greeting = app(token: Text) | admin(token: Text) | worker(token: Text, position: Position)
 
-pub type WorkerMessage = at(Position) | answer(id: RequestId, position: Position, body: Payload)
+pub type WorkerMessage =
+  | at(Position)
+  | quiet(tables: List<TableName>, stretch: Stretch)
+  | answer(id: RequestId, position: Position, body: Payload)
 
-pub type AdminCommand = pause(WorkerName) | resume(WorkerName) | status | preview(List<WorkerName>)
+pub type AdminCommand =
+  | pause(WorkerName)
+  | resume(WorkerName)
+  | status
+  | tables
+  | preview(List<WorkerName>)
 
 pub fn parse_greeting(line: [u8]) -> Greeting? {
   match (try line.utf8()).words().list() {
@@ -25,6 +35,7 @@ pub fn parse_admin_command(line: [u8]) -> AdminCommand? {
     ["PAUSE", name] => :pause(try WorkerName.of(name))
     ["RESUME", name] => :resume(try WorkerName.of(name))
     ["STATUS"] => :status
+    ["TABLES"] => :tables
     ["PREVIEW", list] => :preview(try parse_worker_names(list))
     else => none
   }
@@ -38,9 +49,20 @@ fn parse_worker_names(list: Str) -> List<WorkerName>? {
 
 pub fn parse_worker_message(line: [u8]) -> WorkerMessage? {
   if line.strip_prefix("AT ") is some(position) { return :at(try position.to_u64()) }
+  if line.strip_prefix(quiet_prefix) is some(report) { return parse_quiet(report) }
   (id, after_id) = (try line.strip_prefix("ANSWER ")).cut(' ')
   (position, body) = (try after_id).cut(' ')
   :answer(try id.to_int(), try position.to_u64(), Frozen.of(copy (body else [])))
+}
+
+pub fn is_quiet_report(line: [u8]) -> Bool { line.starts_with(quiet_prefix) }
+
+fn parse_quiet(report: [u8]) -> WorkerMessage? {
+  (from, after_from) = report.cut(' ')
+  (to, tables) = (try after_from).cut(' ')
+  stretch = Stretch { from: try from.to_u64(), to: try to.to_u64() }
+  if stretch.from > stretch.to { return none }
+  :quiet(try parse_tables(try (try tables).utf8()), stretch)
 }
 
 table verb_for(kind: Kind) -> Str {

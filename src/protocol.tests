@@ -30,6 +30,10 @@ test "names and lists of tables have limits" {
     for line in ["READ {name} t q", "READ ann {name} q", "READ ann {tables} q"] {
       expect (parse_request(line) is none) == (extra == 1)
     }
+
+    for line in ["QUIET 1 2 {name}", "QUIET 1 2 {tables}"] {
+      expect (parse_worker_message(line) is none) == (extra == 1)
+    }
   }
 }
 
@@ -39,8 +43,27 @@ expect parse_worker_message("ANSWER 7 18446744073709551615")
 expect parse_worker_message("ANSWER 7") is none
 expect parse_admin_command("PREVIEW east,") is none
 
+expect parse_worker_message("QUIET 0 18446744073709551615 Orders,users,orders")
+  == :quiet(["orders", "users"], Stretch { from: 0, to: u64.max_value() })
+
+test "a report with a missing or malformed part isn't valid" {
+  line = each(
+    "QUIET",
+    "QUIET 1 t",
+    "QUIET 1 2 ",
+    "QUIET 1 2 t u",
+    "QUIET 1  2 t",
+    "QUIET -1 2 t",
+    "QUIET 1 18446744073709551616 t",
+    "QUIET 1 2 é",
+    "quiet 1 2 t",
+  )
+  expect parse_worker_message(line) is none
+}
+
 test "no line makes a parser panic" (rest: List<u8>) {
-  line = concat([each("", "READ a ", "WORKER a ", "ANSWER 1 ", "AT ", "PREVIEW "), rest])
+  line =
+    concat([each("", "READ a ", "WORKER a ", "ANSWER 1 ", "AT ", "QUIET 1 2 ", "PREVIEW "), rest])
   _ = (parse_greeting(line), parse_request(line))
   _ = (parse_worker_message(line), parse_admin_command(line))
 }

@@ -1,5 +1,5 @@
-// The workers that are connected, and the requests that are under way. Nothing here waits, and none
-// of it outlives a restart.
+// The workers that are connected, what they've reported, and the requests that are under way.
+// Nothing here waits, and none of it outlives a restart.
 import shared_state { KeyQueue, SharedState, Table, Tx, Visitor }
 import tasks
 import ./history { History }
@@ -8,6 +8,7 @@ import ./names { Caller, main_worker, Position, RequestId, TableName, WorkerName
 import ./refusal { Refusal }
 import ./routing { Candidate, Route }
 import ./state { State }
+import ./stretches { Stretch, Stretches }
 import ./turns { Turns }
 
 pub shared port Board = SharedState<Switchboard>
@@ -66,6 +67,7 @@ pub type Switchboard {
   workers: Table<WorkerName, Worker> = Table(),
   entries: Table<RequestId, Entry> = Table(),
   turns: Table<Caller, Turns> = Table(),
+  pub readonly stretches: Stretches = Stretches(),
   pub readonly history: History,
 }
 
@@ -73,6 +75,7 @@ fn Switchboard.visit_tables(edit self, edit visitor: Visitor) {
   @workers.visit_with_rows(edit visitor, Worker.visit_tables)
   @entries.visit(edit visitor)
   @turns.visit(edit visitor)
+  @stretches.visit_tables(edit visitor)
   @history.visit_tables(edit visitor)
 }
 
@@ -136,6 +139,25 @@ pub fn Switchboard.report(
   if position == @workers.at(name).position { return }
   @workers.at_to_edit(name).position = position
   @announce_position(edit tx, name, now)
+}
+
+pub fn Switchboard.report_quiet(
+  edit self,
+  edit tx: Tx,
+  name: WorkerName,
+  tables: [TableName],
+  stretch: Stretch,
+) {
+  // It moves no worker and touches no request, and counts only up to its sender's position.
+  claim identical(self, Switchboard { ..old self, stretches: @stretches })
+  claim every table_name: TableName, change: Position {
+    if @stretches.hide(table_name, change) and not (old self).stretches.hide(table_name, change) {
+      tables.has(table_name) and stretch.hides(change) and change <= @workers.at(name).position
+    }
+  }
+
+  @stretches.note(tables, stretch, reached: @workers.at(name).position)
+  tx.wake_all(routes_changed)
 }
 
 // Returns none for a worker that isn't connected.

@@ -6,10 +6,11 @@ import server/listener
 import server/saved_state
 import ./config { Config }
 import ./memory
-import ./names { Position, RequestId, WorkerName }
+import ./names { Position, RequestId, TableName, WorkerName }
 import ./protocol
 import ./refusal { Refusal }
 import ./state { database, State }
+import ./stretches { Stretch }
 import ./switchboard { Board, Body, Job }
 
 const max_line_size = 1 << 20
@@ -87,7 +88,7 @@ fn read_messages(edit connection: listener.Connection, name: WorkerName) {
       continue
     }
 
-    if not memory.has_room_for_result(line.size) {
+    if not memory.has_room_for_result(line.size) and not protocol.is_quiet_report(line) {
       drop_result(name, line, :try_later)
       continue
     }
@@ -95,6 +96,7 @@ fn read_messages(edit connection: listener.Connection, name: WorkerName) {
     message = protocol.parse_worker_message(line) else fail Refusal.bad
     match message {
       :at(position) => report(name, position)
+      :quiet(tables, stretch) => report_quiet(name, tables, stretch)
       :answer(id, position, body) => pass_on_answer(name, id, position, :kept(body))
     }
   }
@@ -105,6 +107,13 @@ fn report(name: WorkerName, position: Position) {
     Board,
     (board, tx) => board.report(edit tx, name, position, Clock.monotonic()),
   )
+}
+
+fn report_quiet(name: WorkerName, tables: [TableName], stretch: Stretch) {
+  // Marks and doubts are saved, so a report can't change them.
+  claim saved_state.Database.change never called
+
+  shared_state.change(Board, (board, tx) => board.report_quiet(edit tx, name, tables, stretch))
 }
 
 // Only that one request fails. If the worker were dropped, the read would move on to the next, and
