@@ -1017,6 +1017,146 @@ fn with_lagging_copy(scene: fn()) {
 // Checks every byte of the reply to TABLES.
 fn expect_stretches(reply: Str) { expect write_bytes("admin", "TABLES\n", 1s).bytes() == reply }
 
+test "a lagging copy serves a table that hasn't changed, and no other, until a restart" {
+  with_lagging_copy(() => {
+    tell("main", "QUIET 100 200 Products")
+    expect_read("ann products", "east", needs: 100, at: 150)
+    for tables in ["orders", "orders,products"] {
+      expect_fallback("ann {tables}", needs: 200, at: 200)
+    }
+
+    kill()
+    start([])
+    for connection in ["admin", "app", "main", "east"] { scenarios.close(connection) }
+    sign_in_admin()
+    sign_in_app("app")
+    join("main", 200)
+    join("east", 150)
+    expect_stretches("OK 0\n")
+    expect_fallback("ann products", needs: 200, at: 200)
+  })
+}
+
+test "a copy has to have reached the start of the stretch" {
+  with_lagging_copy(() => {
+    tell("main", "QUIET 151 200 products")
+    expect_fallback("ann products", needs: 151, at: 200)
+    tell("main", "QUIET 150 151 products")
+    expect_stretches("OK 1\nproducts from=150 to=200\n")
+    expect_read("ann products", "east", needs: 150, at: 150)
+  })
+}
+
+test "a waiting read goes to a copy as soon as a report makes it fresh enough" {
+  with_lagging_copy(() => {
+    tell("main", "QUIET 100 199 products")
+    tell("app", "READ ann products q")
+    wait(200ms)
+    expect receive("main") == "" and receive("east") == ""
+
+    tell("main", "QUIET 199 200 products")
+    serve("east", "READ 100 q", 150)
+    expect receive("app") == "OK east 150 rows"
+    expect preview("east")[1] == "reads=2 moved=1 to_copies=0 to_main=1 refused=0"
+  })
+}
+
+test "an answer is judged by the need that its job carried, and a read that moves on gets a new one" {
+  with_lagging_copy(() => {
+    tell("main", "QUIET 100 200 products")
+    tell("app", "READ ann products q")
+    id = expect_job("east", "READ 100 q")
+    for line in ["AT 220", "QUIET 210 220 products"] { tell("main", line) }
+
+    if each(true, false) {
+      tell("east", "ANSWER {id} 150 rows")
+      expect receive("app") == "OK east 150 rows"
+      expect_fallback("ann products", needs: 200, at: 220)
+    } else {
+      tell("east", "ANSWER {id} 99 rows")
+      expect receive("app") == ""
+      serve("main", "READ 200 q", 220)
+      expect receive("app") == "OK main 220 rows"
+    }
+  })
+}
+
+test "a later report doesn't excuse an answer from before its job's need" {
+  with_lagging_copy(() => {
+    tell("main", "QUIET 150 200 products")
+    tell("app", "READ ann products q")
+    id = expect_job("east", "READ 150 q")
+    tell("main", "QUIET 100 150 products")
+    tell("east", "ANSWER {id} 149 rows")
+    serve("main", "READ 100 q", 200)
+    expect receive("app") == "OK main 200 rows"
+  })
+}
+
+test "a queued job carries the need that its read was routed by" {
+  with_lagging_copy(() => {
+    tell("main", "QUIET 100 200 products")
+    clog("east")
+    tell("app", "READ ann products queued")
+    for line in ["AT 220", each("QUIET 210 220 products", "QUIET 50 100 products")] {
+      tell("main", line)
+    }
+
+    job = receive("east").lines().first_where(line => line.ends_with(" queued")) else "none"
+    ["READ", id, "100", _] = job.words().list() else panic("east was sent {job}")
+    tell("east", "ANSWER {id} 100 rows")
+    expect receive("app") == "OK east 100 rows"
+  })
+}
+
+test "a report settles no doubt, and a write's job still carries the whole mark" {
+  with_lagging_copy(() => {
+    tell("app", "WRITE ann products w")
+    _ = expect_job("main", "WRITE 200 w")
+    scenarios.close("main")
+    expect receive("app") == "ERR unknown"
+
+    join("main", 200)
+    tell("main", "QUIET 100 200 products")
+    expect_read("ann products", "main", needs: 200, at: 200)
+    expect_read("ann products", "east", needs: 100, at: 150)
+    expect_write("ann products", needs: 200, at: 201)
+  })
+}
+
+test "a preview judges each read by the need that it had, and not by later reports" {
+  with_lagging_copy(() => {
+    join("west", 200)
+    tell("main", "QUIET 100 200 products")
+    expect_read("ann products", "east", needs: 100, at: 150)
+    expect_read("ann products", "west", needs: 100, at: 200)
+    expect_read("ann orders", "west", needs: 200, at: 200)
+
+    for line in each("", "QUIET 100 200 orders", "AT 220;QUIET 210 220 products").split(';') {
+      if line != "" { tell("main", line) }
+    }
+
+    expect preview("west") == [
+      "OK 4",
+      "reads=4 moved=2 to_copies=1 to_main=1 refused=0",
+      "main before=1 after=2",
+      "east before=1 after=2",
+      "west before=2 after=0",
+    ]
+  })
+}
+
+test "a preview counts on a copy that reached the start of the stretch within the wait" {
+  with_lagging_copy(() => {
+    join("west", 200)
+    tell("main", "QUIET 160 200 products")
+    expect_read("ann products", "west", needs: 160, at: 200)
+    expect preview("west")[1] == "reads=2 moved=1 to_copies=0 to_main=1 refused=0"
+    tell("east", "AT 160")
+    expect preview("west")[1] == "reads=2 moved=1 to_copies=1 to_main=0 refused=0"
+  })
+}
+
 test "a report counts only up to its sender's position, and outlasts its connection" {
   with_lagging_copy(() => {
     for report in ["100 120 products", "121 140 products"] { tell("main", "QUIET {report}") }

@@ -1,6 +1,7 @@
 // What each caller has written and seen, table by table, and so how fresh its next read has to be.
 import server/store
 import ./names { Caller, Position, TableName }
+import ./stretches { Stretches }
 
 // The latest point at which one caller has written or seen one table.
 pub data Mark {
@@ -52,17 +53,40 @@ pub fn Marks.has_all(self, caller: Caller, tables: [TableName]) -> Bool {
   tables.all(name => @rows.has((caller, name)))
 }
 
-pub fn Marks.need(self, caller: Caller, tables: [TableName]) -> Need {
+pub fn Marks.latest(self, caller: Caller, tables: [TableName]) -> Position {
+  claim every name in tables { @mark(caller, name).position <= result }
+  claim result == 0 or any name in tables { @mark(caller, name).position == result }
+
+  var latest: Position = 0
+  for name in tables { latest = max(latest, @get(caller, name).position) }
+  latest
+}
+
+// The earliest position at which this table is known to be as its caller has written or seen it.
+pub spec fn Marks.earliest(
+  self,
+  caller: Caller,
+  name: TableName,
+  stretches: Stretches,
+) -> Position {
+  mark = @mark(caller, name)
+  stretch = stretches.get(name) else return mark.position
+  is_within = stretch.from <= mark.position and mark.position <= stretch.to
+  if is_within and not mark.is_in_doubt { stretch.from } else { mark.position }
+}
+
+pub fn Marks.need(self, caller: Caller, tables: [TableName], stretches: Stretches) -> Need {
   // A read needs all that its caller has written or seen in these tables, and nothing more.
-  claim every name in tables { @mark(caller, name).position <= result.position }
+  claim every name in tables { @earliest(caller, name, stretches) <= result.position }
   claim result.position == 0
-    or any name in tables { @mark(caller, name).position == result.position }
+    or any name in tables { @earliest(caller, name, stretches) == result.position }
   claim result.is_main_only == any name in tables { @mark(caller, name).is_in_doubt }
 
   var need = Need {}
   for name in tables {
     mark = @get(caller, name)
-    need.position = max(need.position, mark.position)
+    position = if mark.is_in_doubt { mark.position } else { stretches.start(name, mark.position) }
+    need.position = max(need.position, position)
     if mark.is_in_doubt { need.is_main_only = true }
   }
 
@@ -124,9 +148,11 @@ pub fn Marks.would_change(self, caller: Caller, tables: [TableName], source: Sou
 
 // ## The harm that must never happen
 
-// Once a caller has had an answer about a table, no earlier answer about it will do.
+// Once a caller has had an answer about a table, no earlier answer about it will do, unless both
+// lie in that table's stretch.
 pub fn the_past_is_refused(
   edit marks: Marks,
+  stretches: Stretches,
   caller: Caller,
   seen_tables: [TableName],
   seen: Source,
@@ -136,14 +162,21 @@ pub fn the_past_is_refused(
   claim result
 
   marks.record(caller, seen_tables, seen)
-  is_past = offered.position < seen.position and read_tables.any(name => seen_tables.has(name))
-  not (is_past and marks.need(caller, read_tables).is_met_by(offered))
+  is_past = offered.position < seen.position and read_tables.any(name => {
+    seen_tables.has(name)
+      and not (stretches.get(name) is some(it)
+        and it.has(offered.position)
+        and it.has(seen.position))
+  })
+
+  not (is_past and marks.need(caller, read_tables, stretches).is_met_by(offered))
 }
 
 // A write asks nothing more of a read of other tables, or of another caller's read, either while it
 // runs or afterward.
 pub fn a_write_leaves_other_reads_alone(
   edit marks: Marks,
+  stretches: Stretches,
   writer: Caller,
   written: [TableName],
   source: Source,
@@ -153,9 +186,9 @@ pub fn a_write_leaves_other_reads_alone(
   claim result
 
   if reader == writer and read_tables.any(name => written.has(name)) { return true }
-  before = marks.need(reader, read_tables)
+  before = marks.need(reader, read_tables, stretches)
   marks.begin_write(writer, written)
-  during = marks.need(reader, read_tables)
+  during = marks.need(reader, read_tables, stretches)
   marks.record(writer, written, source)
-  during == before and marks.need(reader, read_tables) == before
+  during == before and marks.need(reader, read_tables, stretches) == before
 }

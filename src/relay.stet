@@ -4,7 +4,7 @@ import tasks
 import server/rules
 import server/saved_state
 import ./config { Timing }
-import ./marks { Marks }
+import ./marks { Marks, Need, Source }
 import ./memory
 import ./names { main_worker, RequestId }
 import ./refusal { Refusal }
@@ -38,19 +38,24 @@ fn open(request: Request) -> Ticket {
 // ## Reads
 
 pub fn run_read(request: Request, timing: Timing) -> Answer {
-  // Nothing is shown to a caller until it has been checked against their marks, and remembered.
-  claim if succeeds { last is_fresh_enough(request, result) returned true }
+  // Nothing is shown to a caller until it has been checked against the need that the read was last
+  // routed by, and remembered.
+  claim if succeeds {
+    last dispatch_read(_, request, _, _) returned need
+      and last is_fresh_enough(need, result) returned true
+  }
+
   claim if succeeds { remember(request, result) returned _ }
   claim before remember(_, _) { close never called }
 
   ticket = open(request)
   stop_waiting_at = Clock.monotonic() + timing.wait
   loop {
-    dispatch_read(ticket.id, request, stop_waiting_at, timing)
+    need = dispatch_read(ticket.id, request, stop_waiting_at, timing)
     outcome = wait_for_outcome(ticket.id, timing) else fail Refusal.timeout
     match outcome {
       :answered(answer) => {
-        if is_fresh_enough(request, answer) {
+        if is_fresh_enough(need, answer) {
           remember(request, answer)
           return answer
         }
@@ -65,21 +70,41 @@ pub fn run_read(request: Request, timing: Timing) -> Answer {
   }
 }
 
-// Returns once the read has its turn and has been given to a worker.
-fn dispatch_read(id: RequestId, request: Request, stop_waiting_at: MonotonicTime, timing: Timing) {
+// Returns the read's need, once it has its turn and has been given to a worker.
+fn dispatch_read(
+  id: RequestId,
+  request: Request,
+  stop_waiting_at: MonotonicTime,
+  timing: Timing,
+) -> Need {
+  // An answer meets that need just if it would do for every table that the request lists.
+  claim if succeeds {
+    last saved_state.Database<State>.state returned saved
+      and last switchboard.Switchboard.need(board, _, _) returned _
+      and every source: Source {
+        result.is_met_by(source) == every name in request.tables {
+          source.position >= saved.marks.earliest(request.caller, name, board.stretches)
+            and (source.is_main or not saved.marks.mark(request.caller, name).is_in_doubt)
+        }
+      }
+  }
+
   loop {
     // No other task runs between the end of this wait and the change, so the turn can't be lost.
     wait_for_turn(id, request, timing)
     saved = database.state()
     now = Clock.monotonic()
     patience = stop_waiting_at - now
-    route = shared_state.change(
+    (need, route) = shared_state.change(
       Board,
-      (board, tx) => board.dispatch_read(edit tx, saved, id, may_wait: patience > 0s, now: now),
+      (board, tx) => (
+        board.need(saved, request),
+        board.dispatch_read(edit tx, saved, id, may_wait: patience > 0s, now: now),
+      ),
     )
 
     match route {
-      :to_copy(_) | :to_main => return
+      :to_copy(_) | :to_main => return need
       :nowhere => fail Refusal.unavailable
       :wait => _ = routes_changed.wait_until(patience, () => not has_to_wait(id))
     }
@@ -94,16 +119,14 @@ fn has_to_wait(id: RequestId) -> Bool {
   shared_state.read(Board, board => board.route(saved, id, may_wait: true) is :wait)
 }
 
-// The request holds its tables, so its marks can't move between this check and its reply.
-fn is_fresh_enough(request: Request, answer: Answer) -> Bool {
-  // An answer passes just if it would do for every table that the request lists.
-  claim last saved_state.Database<State>.state returned saved
-    and result == every name in request.tables {
-      mark = saved.marks.mark(request.caller, name)
-      answer.position >= mark.position and (answer.worker == main_worker or not mark.is_in_doubt)
-    }
+// The request has held its tables since it was routed, so its marks haven't moved. A stretch may
+// have been replaced, but what it said is still true.
+fn is_fresh_enough(need: Need, answer: Answer) -> Bool {
+  claim result
+    == (answer.position >= need.position
+      and (answer.worker == main_worker or not need.is_main_only))
 
-  request.need(database.state()).is_met_by(answer.source())
+  need.is_met_by(answer.source())
 }
 
 // ## Writes

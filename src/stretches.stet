@@ -31,6 +31,11 @@ pub spec fn Stretches.hide(self, name: TableName, change: Position) -> Bool {
   @get(name) is some(stretch) and stretch.hides(change)
 }
 
+// The earliest position at which a table is known to be the same as at this one.
+pub fn Stretches.start(self, name: TableName, position: Position) -> Position {
+  if @get(name) is some(stretch) and stretch.has(position) { stretch.from } else { position }
+}
+
 // The tables that have a stretch, in byte order.
 pub fn Stretches.list(self) -> List<(TableName, Stretch)> {
   @by_table.keys().sorted().map(name => (name, @by_table.at(name)))

@@ -46,7 +46,12 @@ type Stage =
   | ended(Outcome)
   | abandoned  // The main worker is still running this write, but its caller has stopped waiting.
 
-data Entry { request: Request, stage: Stage = :waiting, tried: List<WorkerName> = [] }
+data Entry {
+  request: Request,
+  stage: Stage = :waiting,
+  tried: List<WorkerName> = [],
+  need: Need = Need {},  // a read's, when it was last routed
+}
 
 data Worker {
   position: Position,
@@ -219,7 +224,10 @@ pub fn Switchboard.open(edit self, take request: Request, now: MonotonicTime) ->
   id
 }
 
-pub fn Request.need(self, saved: State) -> Need { saved.marks.need(@caller, @tables) }
+// What a read would need if it were routed now.
+pub fn Switchboard.need(self, saved: State, request: Request) -> Need {
+  saved.marks.need(request.caller, request.tables, @stretches)
+}
 
 spec fn Switchboard.holds_its_tables(self, id: RequestId) -> Bool {
   @entries.get(id) is some(entry)
@@ -231,16 +239,16 @@ pub fn Switchboard.is_turn_of(self, id: RequestId) -> Bool {
   @turns.at(@entries.at(id).request.caller).may_start(id)
 }
 
-// This copy is connected, isn't paused, hasn't had the read yet, and has reported every position
-// that the read's caller has written or seen in its tables.
+// This copy is connected, isn't paused, hasn't had the read yet, and has reported a position at
+// which each of the read's tables has all that its caller has written or seen.
 spec fn Switchboard.copy_can_serve(self, saved: State, entry: Entry, name: WorkerName) -> Bool {
   name != main_worker
     and not saved.is_paused(name)
     and not entry.tried.has(name)
     and @position(name) is some(position)
     and every table_name in entry.request.tables {
-      mark = saved.marks.mark(entry.request.caller, table_name)
-      position >= mark.position and not mark.is_in_doubt
+      position >= saved.marks.earliest(entry.request.caller, table_name, @stretches)
+        and not saved.marks.mark(entry.request.caller, table_name).is_in_doubt
     }
 }
 
@@ -258,7 +266,7 @@ pub fn Switchboard.route(self, saved: State, id: RequestId, may_wait: Bool) -> R
   entry = @entries.at(id)
   copies = @copies(saved).filter(candidate => not entry.tried.has(candidate.name))
   has_main = @has_main() and not entry.tried.has(main_worker)
-  routing.choose(copies, has_main, entry.request.need(saved), may_wait)
+  routing.choose(copies, has_main, @need(saved, entry.request), may_wait)
 }
 
 // Gives a read to a worker, unless it has to wait or has nowhere to go. It has to be the read's
@@ -276,8 +284,14 @@ pub fn Switchboard.dispatch_read(
   claim if result is :to_main { @workers.at(main_worker).unsent.has(id) }
   claim if result is :to_copy(_) | :to_main { @holds_its_tables(id) }
 
+  // The read keeps the need that it was routed by.
+  claim if result is :to_copy(_) | :to_main {
+    @entries.at(id).need == (old self).need(saved, (old self).entries.at(id).request)
+  }
+
   route = @route(saved, id, may_wait)
-  if route is not :wait and @entries.at(id).tried.is_empty() { @count_read(saved, id, now) }
+  need = @need(saved, @entries.at(id).request)
+  if route is not :wait and @entries.at(id).tried.is_empty() { @count_read(saved, id, need, now) }
   name = match route {
     :to_copy(name) => name
     :to_main => main_worker
@@ -288,6 +302,7 @@ pub fn Switchboard.dispatch_read(
     :nowhere => return route
   }
 
+  @entries.at_to_edit(id).need = need
   @take_turn(id)
   @assign(edit tx, id, name)
   route
@@ -299,8 +314,7 @@ fn Switchboard.wait_for_copy(edit self, edit tx: Tx, id: RequestId) {
   tx.wake_all(turn_ended.derive_from_text(caller))
 }
 
-fn Switchboard.count_read(edit self, saved: State, id: RequestId, now: MonotonicTime) {
-  need = @entries.at(id).request.need(saved)
+fn Switchboard.count_read(edit self, saved: State, id: RequestId, need: Need, now: MonotonicTime) {
   fresh = @copies(saved).filter(candidate => candidate.is_fresh_enough(need))
   @history.note_routing(id, need, fresh.map(candidate => candidate.name), now)
 }
@@ -404,6 +418,11 @@ pub fn Switchboard.take_job(edit self, edit tx: Tx, saved: State, name: WorkerNa
     not @workers.at(name).unsent.has(job.id) and @workers.at(name).unanswered.has(job.id)
   }
 
+  // A read's job carries the need that it was routed by, whatever has been reported since.
+  claim if result is some(job) and job.kind is :read {
+    job.position == (old self).entries.at(job.id).need.position
+  }
+
   if saved.is_paused(name) {
     @recall(edit tx, name)
     return none
@@ -412,8 +431,13 @@ pub fn Switchboard.take_job(edit self, edit tx: Tx, saved: State, name: WorkerNa
   edit worker = @workers.at_to_edit(name)
   id = try worker.unsent.pop_front()
   worker.unanswered.push_back(id)
-  request = @entries.at(id).request
-  Job { id, kind: request.kind, position: request.need(saved).position, query: request.query }
+  Entry { request, need, .. } = @entries.at(id)
+  position = match request.kind {
+    :read => need.position
+    :write => saved.marks.latest(request.caller, request.tables)
+  }
+
+  Job { id, kind: request.kind, position, query: request.query }
 }
 
 // Takes back the requests that a worker hasn't been sent yet.
