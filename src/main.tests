@@ -1432,7 +1432,18 @@ table Tables | names: Str {
 
 fn Tables.overlaps(self, other: Tables) -> Bool { self == other or self is :both or other is :both }
 
+table Length | positions: Int {
+  nothing    | 0
+  short      | 1
+  medium     | 12
+  long       | 30
+}
+
+type Offset = Int where -2 <= it <= 1
+
+// A report is the main worker's unless it names a copy, and ends so far from the end of the log.
 type Action =
+  | quiet(Replica?, Tables, Length, Offset)
   | write(Person, Tables)
   | lose_write(Person, Tables)
   | read(Person, Tables)
@@ -1450,6 +1461,8 @@ data Model {
   paused: [Bool; 2] = [false, false],
   answers: List<(Person, Tables, Int)> = [],
   doubts: List<(Person, Text)> = [],
+  changes: List<(Tables, Int)> = [],
+  stretches: Map<Text, List<Int>> = Map(),  // every position in each
 }
 
 fn Model.latest(self, person: Person, tables: Tables) -> Int {
@@ -1457,10 +1470,52 @@ fn Model.latest(self, person: Person, tables: Tables) -> Int {
     else 0
 }
 
+fn Tables.each_alone(self) -> List<Tables> {
+  [Tables.orders, Tables.users].filter(it => @overlaps(it))
+}
+
+fn Model.need(self, person: Person, tables: Tables) -> Int {
+  needs = tables.each_alone().map(one => {
+    mark = @latest(person, one)
+    stretch = @stretches.get(one.names) else return mark
+    if @doubts.has((person, "{one.names}")) or not stretch.has(mark) { return mark }
+    stretch.min() else panic("it has the mark")
+  })
+
+  needs.max() else panic("there's a table")
+}
+
+// Where these tables last changed, at or before a position.
+fn Model.last_change(self, tables: Tables, position: Int) -> Int {
+  @changes
+      .filter(((changed, at)) => changed.overlaps(tables) and at <= position)
+      .map(it => it.1)
+      .max()
+    else 0
+}
+
+// Sends a report, which is true as far as its sender has got.
+fn Model.send_quiet(edit self, sender: Replica?, tables: Tables, length: Length, to: Int) {
+  reached = if sender is some(replica) { @positions[Int(replica)] } else { @log }
+  from = max(to - length.positions, @last_change(tables, min(to, reached)))
+  tell(sender?.name else "main", "QUIET {from} {to} {tables.names}")
+
+  counted = List.filled_by(to - from + 1, step => from + step).filter(it => it <= reached)
+  if counted.size <= 1 { return }
+  for name in tables.names.split(',') {
+    edit kept = @stretches.get_or_insert(name, [])
+    if counted.any(it => kept.has(it)) {
+      kept.extend(counted)
+    } else if kept.all(it => it < from) {
+      kept = counted
+    }
+  }
+}
+
 fn Model.readers(self, person: Person, tables: Tables) -> List<(Text, Int)> {
   is_in_doubt = tables.names.split(',').any(name => @doubts.has((person, "{name}")))
   fresh = Replica.all.filter(it => {
-    not is_in_doubt and not @paused[Int(it)] and @positions[Int(it)] >= @latest(person, tables)
+    not is_in_doubt and not @paused[Int(it)] and @positions[Int(it)] >= @need(person, tables)
   })
 
   if fresh.is_empty() {
@@ -1493,10 +1548,13 @@ fn Model.check_read(edit self, person: Person, tables: Tables) {
   index = jobs.find_where(job => job != "") else panic("there's one")
   (worker, position) = readers[index]
   id = jobs[index].words().get(1) else "none"
-  expect jobs[index] == "READ {id} {@latest(person, tables)} q"
+  expect jobs[index] == "READ {id} {@need(person, tables)} q"
 
   tell(worker, "ANSWER {id} {position} rows")
   expect receive("app") == "OK {worker} {position} rows"
+
+  // Whatever the stretches were, it has every change that the caller has written or seen.
+  for one in tables.each_alone() { expect position >= @last_change(one, @latest(person, one)) }
   @note_answer(person, tables, worker, position)
 }
 
@@ -1505,11 +1563,13 @@ fn Model.check(edit self, action: Action) {
     :read(person, tables) => @check_read(person, tables)
     :write(person, tables) => {
       @log += 1
+      @changes.push((tables, @log))
       expect_write("{person.name} {tables.names}", needs: @latest(person, tables), at: @log)
       @note_answer(person, tables, "main", @log)
     }
     :lose_write(person, tables) => {
       @log += 1
+      @changes.push((tables, @log))
       tell("app", "WRITE {person.name} {tables.names} w")
       _ = expect_job("main", "WRITE {@latest(person, tables)} w")
       scenarios.close("main")
@@ -1517,6 +1577,7 @@ fn Model.check(edit self, action: Action) {
       join("main", @log)
       for name in tables.names.split(',') { @doubts.push((person, name)) }
     }
+    :quiet(sender, tables, length, offset) => @send_quiet(sender, tables, length, @log + offset)
     :catch_up(replica) => @positions[Int(replica)] = @log
     :pause(replica) => {
       expect ask("admin", "PAUSE {replica.name}") == "OK paused"
@@ -1530,6 +1591,7 @@ fn Model.check(edit self, action: Action) {
       power_loss()
       start([])
       for connection in ["admin", "app", "main", "east", "west"] { scenarios.close(connection) }
+      @stretches.clear()
       @connect()
     }
   }
@@ -1540,6 +1602,18 @@ fn Model.check(edit self, action: Action) {
 }
 
 test "every read goes where a plain list of past answers says it may" (actions: Actions) {
+  check_against_model(actions)
+}
+
+// Ann has seen `users`, which has never changed, further on than any copy. So most reports matter.
+test "a read goes where that list says it may, when its caller starts ahead of the copies" (
+  actions: Actions,
+) {
+  writes: List<Action> = [:write(:ann, :orders), :catch_up(:west), :write(:bo, :orders)]
+  check_against_model(writes + [Action.write(:ann, :orders), :read(:ann, :both)] + actions)
+}
+
+fn check_against_model(actions: [Action]) {
   with_relay(() => {
     var model = Model {}
     model.connect()
@@ -1743,36 +1817,45 @@ test "a paused copy is draining just while an app is waiting for it" (steps: Dra
 // ## Many requests at once
 
 // Plays a worker until `finish`. The log grows by one each millisecond, and the worker is `lag`
-// behind. It takes `delay` to answer, from the point where it was when the job came.
+// behind. It takes `delay` to answer, from the point where it was when the job came. Only the main
+// worker can report quiet tables, since it alone is sent the writes.
 fn play_worker(
   name: Str,
   lag: Duration,
   delay: Duration,
   begin: MonotonicTime,
   finish: MonotonicTime,
+  reports_quiet: Bool = false,
 ) {
-  var output = ""
+  var output = "", changed_at = Map.of(["orders", "users"], it => ("{it}", 0))
   while Clock.monotonic() < finish {
     jobs = write_bytes_until(name, output, 50ms, reply => reply.bytes().ends_with("\n"))
     position = 1_000 + (Clock.monotonic() - begin - lag).ms()
     output = "AT {position}\n"
     for job in jobs.bytes().utf8_lossy().lines() {
-      [_, id, _, query] = job.words().list() else panic("not a job")
+      [verb, id, _, query] = job.words().list() else panic("not a job")
       output.add("ANSWER {id} {position} {query}\n")
+      if verb == "WRITE" {
+        for written in query.cut('-').0.split(',') { changed_at[written] = position }
+      }
+    }
+
+    if reports_quiet {
+      for quiet, since in changed_at { output.add("QUIET {since} {position} {quiet}\n") }
     }
 
     wait(delay)
   }
 }
 
-data Observation { at: MonotonicTime, tables: Tables, worker: Text, position: Int }
+data Observation { at: MonotonicTime, is_write: Bool, tables: Tables, worker: Text, position: Int }
 
 // Sends one of ann's requests after another on a connection.
 fn play_app(index: Int) -> List<Observation> {
   List.filled_by(4, step => {
     verb = if (index + step) % 4 == 0 { "WRITE" } else { "READ" }
     tables = Tables.all[(index + step) % 3]
-    query = "query-{index}-{step}"
+    query = "{tables.names}-{index}-{step}"
     line = "{verb} ann {tables.names} {query}\n"
     reply = write_bytes_until("app-{index}", line, 10s, it => it.bytes().ends_with("\n"))
 
@@ -1781,6 +1864,7 @@ fn play_app(index: Int) -> List<Observation> {
     expect body == query and (verb == "READ" or worker == "main")
     Observation {
       at: Clock.monotonic(),
+      is_write: verb == "WRITE",
       tables,
       worker,
       position: position.to_int() else panic("no position"),
@@ -1789,27 +1873,47 @@ fn play_app(index: Int) -> List<Observation> {
 }
 
 // With `only: []` there are no faults, and just the order of the relay's tasks changes.
+fn play_everyone(reports_quiet: Bool) -> List<Observation> {
+  for name in ["main", "east", "west"] { join(name, 0) }
+  for index in 0..4 { sign_in_app("app-{index}") }
+  begin = Clock.monotonic()
+  finish = begin + 6s
+  (seen, _, _, _) = simulate(
+    only: [],
+    () => tasks.all(
+      () => tasks.map_index(4, play_app).flat_map(it => it),
+      () => play_worker("main", 0s, 20ms, begin, finish, reports_quiet),
+      () => play_worker("east", 400ms, 250ms, begin, finish),
+      () => play_worker("west", 100ms, 60ms, begin, finish),
+    ),
+  )
+
+  expect seen.any(it => it.worker != "main")
+  seen
+}
+
 test "a caller with several connections never sees a table go back" {
   set_time_limit(120s)
   with_relay(() => {
-    for name in ["main", "east", "west"] { join(name, 0) }
-    for index in 0..4 { sign_in_app("app-{index}") }
-    begin = Clock.monotonic()
-    finish = begin + 6s
-    (seen, _, _, _) = simulate(
-      only: [],
-      () => tasks.all(
-        () => tasks.map_index(4, play_app).flat_map(it => it),
-        () => play_worker("main", 0s, 20ms, begin, finish),
-        () => play_worker("east", 400ms, 250ms, begin, finish),
-        () => play_worker("west", 100ms, 60ms, begin, finish),
-      ),
-    )
-
-    expect seen.any(it => it.worker != "main")
+    seen = play_everyone(reports_quiet: false)
     for earlier in seen {
       for later in seen.filter(it => it.at > earlier.at and it.tables.overlaps(earlier.tables)) {
         expect later.position >= earlier.position
+      }
+    }
+  })
+}
+
+test "a caller with several connections never sees a change undone, while reports come in" {
+  set_time_limit(120s)
+  with_relay(() => {
+    seen = play_everyone(reports_quiet: true)
+    for one in Tables.both.each_alone() {
+      answers = seen.filter(it => it.tables.overlaps(one))
+      for change in answers.filter(it => it.is_write) {
+        for earlier in answers.filter(it => it.position >= change.position) {
+          expect answers.all(later => later.at <= earlier.at or later.position >= change.position)
+        }
       }
     }
   })
