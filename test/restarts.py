@@ -11,8 +11,8 @@ import random
 import subprocess
 
 from run import (
-    COMMAND, LAGS, MAX_ANSWER, MOST_TABLES, Connection, Worker, long_name, open_app, run, token,
-    tokens,
+    COMMAND, LAGS, MAX_ANSWER, MOST_TABLES, Connection, Worker, list_stretches, long_name, open_app,
+    report_long_names, run, token, tokens, wait_until_read,
 )
 
 
@@ -103,8 +103,12 @@ def drawn_names(seed, name_size):
 
 
 async def check_serves(workers, caller_and_tables, mark):
-    """An administrator is served, and so is a known caller, even with the largest results."""
+    """An administrator and a known caller are served, with every stretch and the largest result."""
     await check_mark(workers, caller_and_tables, mark)
+    report_long_names(workers[0], 1_024, 0, mark)
+    await wait_until_read(workers[0])
+    assert len(await list_stretches()) == 1_024
+
     app = await open_app()
     for verb in ["WRITE", "READ"]:
         reply = await app.ask(f"{verb} {caller_and_tables} fill {MAX_ANSWER}")

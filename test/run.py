@@ -5,6 +5,7 @@ The test runner starts this in an empty folder, and sets PROGRAM and PORT.
 """
 import asyncio
 import collections
+import itertools
 import os
 import random
 import resource
@@ -350,6 +351,78 @@ async def check_long_wait():
         relay.wait()
 
 
+async def list_stretches():
+    admin = await Connection.open(f"ADMIN {token('admin')}")
+    count = int((await admin.ask("TABLES")).removeprefix("OK "))
+    lines = [await admin.receive() for _ in range(count)]
+    await admin.close()
+    return lines
+
+
+async def wait_until_read(worker):
+    """Returns once the relay has read all that a worker has sent, and dropped nobody."""
+    admin = await Connection.open(f"ADMIN {token('admin')}")
+    for position in [worker.at - 1, worker.at]:
+        worker.at, lines = position, []  # Its next heartbeat comes after the rest.
+        while not any(f"{worker.name} serving position={position} " in line for line in lines):
+            count = int((await admin.ask("STATUS")).removeprefix("OK "))
+            lines = [await admin.receive() for _ in range(count)]
+            assert not any(line.endswith(" offline") for line in lines), lines
+    await admin.close()
+
+
+def report_long_names(worker, count, start, end):
+    names = [long_name(number) for number in range(count)]
+    for first in range(0, count, 256):
+        worker.connection.send(f"QUIET {start} {end} {','.join(names[first:first + 256])}")
+    return names
+
+
+async def check_reports_when_full():
+    options = ["--wait=1s", "--silence=1h"]
+    relay = start_relay(["main", "east"], options=options, STET_MEMORY="64M", DATA="reports")
+    try:
+        main, app = await Worker("main", at=200).join(), await open_app()
+        assert await app.ask("READ ann orders,products q") == "OK main 200 q"
+        main.stop()
+        await asyncio.sleep(2)
+        east = await Worker("east", at=150).join()
+
+        too_many = ",".join(f"t{number}" for number in range(257))
+        for report in ["200 100 products", "100 200", "100 200 products,", f"100 200 {too_many}"]:
+            connection = await Connection.open(f"WORKER {token('main')} 200")
+            assert await connection.ask(f"QUIET {report}") == "ERR bad"
+            assert await connection.reader.read() == b""
+            assert await list_stretches() == []
+
+        main = await Worker("main", at=200).join()
+        for number in itertools.count():
+            reply = await app.ask(f"READ {long_name(number)} {MOST_TABLES} q")
+            if reply == "ERR full":
+                break
+            assert reply.startswith("OK "), reply
+
+        names = report_long_names(main, 1_023, 100, 150)
+        main.connection.send("QUIET 100 150 products,orders")
+        main.connection.send("QUIET 150 200 orders,products")
+        await wait_until_read(main)
+        expected = [f"{name} from=100 to=150" for name in sorted(names)]
+        assert await list_stretches() == expected + ["products from=100 to=200"]
+        assert await app.ask("READ ann products q") == "OK east 150 q"
+        assert east.last_mark == 100
+
+        # The longest line that a worker may send, with the most work for each name.
+        start = "QUIET 50 100 products," + ",".join(f"{number:02x}" for number in range(255))
+        main.connection.send(start + ",fe" * ((MAX_ANSWER - len(start)) // 3))
+        await wait_until_read(main)
+        assert await list_stretches() == expected + ["products from=50 to=200"]
+        for worker in [main, east]:
+            worker.stop()
+    finally:
+        relay.kill()
+        relay.wait()
+
+
 async def check_full_pool():
     relay = start_relay(STET_MEMORY="64M", DATA="full-pool")
     try:
@@ -433,6 +506,7 @@ def main():
     run(check_any_results(seed=0, copies=0, memory="64M"))
     run(check_any_results(seed=2, copies=6, memory="64M"))
     run(check_long_wait())
+    run(check_reports_when_full())
     run(check_full_pool())
     check_no_room_for_apps()
     for seed in range(8):
