@@ -1,7 +1,7 @@
 // What each caller has written and seen, table by table, and so how fresh its next read has to be.
 import server/store
 import ./names { Caller, Position, TableName }
-import ./stretches { Stretches }
+import ./stretches { Stretch, Stretches }
 
 // The latest point at which one caller has written or seen one table.
 pub data Mark {
@@ -170,6 +170,66 @@ pub fn the_past_is_refused(
   })
 
   not (is_past and marks.need(caller, read_tables, stretches).is_met_by(offered))
+}
+
+// What a worker at `reached` said of some tables.
+pub data Report { tables: List<TableName>, stretch: Stretch, reached: Position }
+
+// A table changed at `change`. Whatever true reports come in, in any order, a caller who has
+// written or seen that change is never given the table from before it.
+pub fn a_change_is_never_missed(
+  edit marks: Marks,
+  changed: TableName,
+  change: Position,
+  reports: [Report],
+  caller: Caller,
+  seen_tables: [TableName],
+  seen: Source,
+  read_tables: [TableName],
+  offered: Source,
+) -> Bool {
+  claim result
+
+  var stretches = Stretches()
+  for Report { tables, stretch, reached } in reports {
+    invariant not stretches.hide(changed, change)
+
+    is_false = tables.has(changed) and stretch.from < change <= min(stretch.to, reached)
+    if not is_false { stretches.note(tables, stretch, reached) }
+  }
+
+  marks.record(caller, seen_tables, seen)
+  is_missed = seen_tables.has(changed)
+    and read_tables.has(changed)
+    and offered.position < change <= seen.position
+  not (is_missed and marks.need(caller, read_tables, stretches).is_met_by(offered))
+}
+
+// Even a false report settles no doubt, asks no more of a read than its marks, and leaves a read of
+// other tables alone.
+pub fn a_report_hinders_no_read(
+  marks: Marks,
+  edit stretches: Stretches,
+  report: Report,
+  caller: Caller,
+  tables: [TableName],
+) -> Bool {
+  claim result
+
+  before = marks.need(caller, tables, stretches)
+  stretches.note(report.tables, report.stretch, report.reached)
+  after = marks.need(caller, tables, stretches)
+  after.is_main_only == before.is_main_only
+    and after.position <= marks.latest(caller, tables)
+    and (after == before or tables.any(name => report.tables.has(name)))
+}
+
+pub proof fn without_reports_a_read_needs_its_marks(
+  marks: Marks,
+  caller: Caller,
+  tables: [TableName],
+) {
+  claim marks.need(caller, tables, Stretches()).position == marks.latest(caller, tables)
 }
 
 // A write asks nothing more of a read of other tables, or of another caller's read, either while it

@@ -1,5 +1,3 @@
-import ./stretches { Stretch }
-
 fn on_main(position: Position) -> Source { Source { position, is_main: true } }
 fn on_copy(position: Position) -> Source { Source { position, is_main: false } }
 

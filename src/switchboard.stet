@@ -419,8 +419,13 @@ pub fn Switchboard.take_job(edit self, edit tx: Tx, saved: State, name: WorkerNa
   }
 
   // A read's job carries the need that it was routed by, whatever has been reported since.
-  claim if result is some(job) and job.kind is :read {
-    job.position == (old self).entries.at(job.id).need.position
+  // A write's carries its caller's whole mark.
+  claim if result is some(job) {
+    entry = (old self).entries.at(job.id)
+    job.position == match entry.request.kind {
+      :read => entry.need.position
+      :write => saved.marks.latest(entry.request.caller, entry.request.tables)
+    }
   }
 
   if saved.is_paused(name) {
