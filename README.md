@@ -6,7 +6,8 @@ tables, while copies pause for maintenance.
 The main worker and its copies dial in, and report how far through the change log they are. For each
 caller and table, the relay saves a *mark*: the latest position that the caller has written or seen
 there. A read goes to the least busy copy that has reached its marks. If none has, it waits briefly,
-and then goes to the main worker. Queries and results pass through untouched.
+and then goes to the main worker. Queries and results pass through untouched. Workers can also
+report that a table hasn't changed for a while, which lets a copy that's further back serve it.
 
 ## Running it
 
@@ -31,7 +32,8 @@ leaves room for the largest result. Otherwise it exits with code 2 before it say
 `STET_MEMORY`, and loses nothing. A mark grows with its position, so new marks also stop while there
 are still 8 bytes for each below that threshold. That keeps the limit that they grew under enough
 until their positions have all grown ten thousand times, even with the shortest names. With names
-like `user-1234567890` and `invoices`, it was enough for ten billion times.
+like `user-1234567890` and `invoices`, it was enough for ten billion times. Marks that an earlier
+version filled kept no such room, and may need a higher limit.
 
 There's room for one connection for each 4 MB, as far as the limit on open files allows. One is kept
 for each worker and two are spare, so that an administrator can get in. Apps may have the rest,
@@ -105,7 +107,9 @@ for a write's lock in the database.
 | From | Line | Meaning |
 |-|-|-|
 | worker | `AT position` | It has applied the log this far. Send it often, since it's also the heartbeat |
-| relay | `READ id mark query`, `WRITE id mark query` | A job, with the caller's latest mark in its tables |
+| worker | `QUIET from to table,table` | Each of those tables is the same at every position from `from` to `to`, inclusive. It gets no reply |
+| relay | `READ id need query` | A job, with the earliest position that it may be answered from |
+| relay | `WRITE id mark query` | A job, with the caller's latest mark in its tables |
 | worker | `ANSWER id position result` | The position that the query read from, or committed at. The line may be 1 MiB |
 
 The relay's promises rest on these:
@@ -115,11 +119,49 @@ The relay's promises rest on these:
   it came by. A database error is a result like any other.
 - Before the main worker dials in again, it finishes or aborts the writes from its last connection.
 
+#### Tables that haven't changed
+
+Any worker may send `QUIET`, even a paused copy, and none has to. It lists up to 256 tables, as a
+request does. A malformed report, or one with `from` above `to`, gets `ERR bad`, ends the connection
+and records nothing.
+
+**A false report lets callers read the past,** and the relay can't tell. It stays until a later
+stretch replaces it or the relay restarts. So count every change to a table, even one that a
+trigger, a cascade or a migration made, and never put `from` before the position that the last one
+committed at.
+
+Say that `products` last changed at 100, Ann has seen it at 200, and east is at 150:
+
+    main  > AT 200
+    main  > QUIET 100 200 products
+    app   > READ ann products SELECT name FROM products
+    east  < READ 4 100 SELECT name FROM products
+    east  > ANSWER 4 150 bolts
+    app   < OK east 150 bolts
+
+A reply still gives the worker's own position, so it may be lower than an earlier reply's. Ann's
+mark stays at 200.
+
+- Send `AT` first. A report doesn't move its sender's position, and counts only up to that position.
+  If that leaves one position or none, it changes nothing.
+- Report again as the log grows, as in `AT 220` and `QUIET 100 220 products`, since callers' marks
+  move on with it. The relay keeps one *stretch* for each table. A report that shares a position
+  with it is joined to it, so `QUIET 200 220 products` would do too. Otherwise the later one in the
+  log is kept.
+- Stretches are kept for the first 1,024 tables to get one, even when the marks are full, and
+  further tables are ignored. They outlast their sender's connection, but not a restart of the
+  relay.
+
+If a caller's mark on a table lies within its stretch, a read needs only the stretch's start there,
+and otherwise it needs the mark. The read's *need* is the highest over its tables. After a write
+whose outcome is unknown, a table still needs its whole mark, and the main worker.
+
 ### Administrators: `ADMIN token`
 
 | Command | Reply |
 |-|-|
 | `STATUS` | `OK n`, and a line for each worker, such as `east serving position=95 lag=5 load=0` |
+| `TABLES` | `OK n`, and a line for each stretch in byte order of the lower-case names, such as `products from=100 to=200` |
 | `PREVIEW copy,copy` | `OK n`, a summary, and each worker's share of the last minute's reads before and after such a pause |
 | `PAUSE copy` | `OK draining` while a read that the copy was sent has neither been answered nor timed out, and `OK paused` once it's safe to stop. Repeat it to poll |
 | `RESUME copy` | `OK serving`, or `OK offline` |
@@ -134,8 +176,11 @@ evenly among the copies that would be serving:
 - or else those that were fresh enough within `--wait` of its arrival, even after it was answered
 
 Any other read is left to the main worker, and so is one that followed a write whose outcome was
-unknown. "Fresh enough" means the marks that the read needed. A preview doesn't wait, so it judges
-the latest reads by what has been reported so far. It has two limits:
+unknown. "Fresh enough" means the need that the read had when it was first routed. A preview doesn't
+wait, so it judges the latest reads by the positions that have been reported so far. It has three
+limits:
+- It doesn't allow for `QUIET` reports that came after a read was first routed, even ones that would
+  have sent it to a copy within the wait.
 - It can't know how a pause would change callers' later marks. A read that moves to a worker that's
   further ahead leaves a higher mark, which that caller's next read then needs.
 - Following reads through their waits may take a 32nd of the memory limit, which is about 11,000
@@ -146,8 +191,15 @@ the latest reads by what has been reported so far. It has two limits:
 
 Proved, taking the libraries' word for their tables and saves:
 - **Marks.** Once an answer about a table is recorded for a caller, no earlier position meets what
-  that caller needs from it. No change ever removes a mark or moves it back. A write doesn't change
-  what a read of other tables needs, or what another caller's does.
+  that caller needs from it, unless both lie in that table's stretch. No change ever removes a mark
+  or moves it back. A write doesn't change what a read of other tables needs, or what another
+  caller's does.
+- **Reports.** After any true reports, in any order, no position from before a change to a table
+  meets the need of a caller who has an answer recorded from that change or later. Even a false
+  report changes nothing that's saved and no worker's position, settles no doubt, makes no read need
+  more than its marks, and leaves the need of a read of other tables alone. With no reports, a read
+  needs just its marks. It's only tested that a report is read correctly, that it's kept and joined
+  when it should be, that it wakes a waiting read, and that 1,024 tables are kept and listed.
 - **Every table counts.** Reading a request's list of tables drops none. A read's answer is returned
   only once it's recorded for each of them, and a write is queued only once each is recorded as in
   doubt. That those records reach the disk and outlast a crash is only tested.
@@ -158,8 +210,9 @@ Proved, taking the libraries' word for their tables and saves:
   it keeps it until its answer is saved, and that a write holds up no read of other tables by way of
   a request that's waiting between them.
 - **Routing.** A read is routed to a copy just when there's one that's connected, isn't paused,
-  hasn't been tried and has reported all of the read's marks, none of which is in doubt. An answer
-  can only raise its worker's position.
+  hasn't been tried and has reported a position that meets the read's need, with none of its tables
+  in doubt. That need is stored as the read is queued. A read's job carries the stored need, and a
+  write's carries its whole mark. An answer can only raise its worker's position.
 - **Pauses.** The saved pauses are read again for each job, and a copy that they show as paused is
   handed no job, even a queued one. Only the code for `PAUSE` and `RESUME` calls the function that
   ends a pause, and a change to one copy's pause leaves the others' alone. Both commands mark their
@@ -177,16 +230,18 @@ Proved, taking the libraries' word for their tables and saves:
 - **Memory.** The check that answers `full` refuses a request only if one of its tables has no mark
   for its caller. That the others carry on, and which results are dropped, is only tested.
 
-Checked on every read: the answer is compared with the caller's marks before it's shown, and one
-from the past is asked for again elsewhere. It's proved that this check can't be skipped, and that
-it passes an answer just if it would do for every table in the request.
+Checked on every read: the answer is compared with the read's need before it's shown, and one from
+the past is asked for again elsewhere. It's proved that this check can't be skipped, and that it
+passes an answer just if it would do for every table in the request, by the marks and stretches that
+were read as it was last routed. That this is the very need that its job carried is only tested.
 
 The rest is only tested, on a simulated network and disk, against plain models, and on real sockets.
 That includes the rest of parsing, sign-in, matching answers to requests, waking a request that
 waits, the length of waits and their defaults, sharing the load, when a copy is draining, and
 surviving crashes and a full disk. test/run.py fills a relay that has 64 MB, and checks that six
 known callers at a time carry on with the largest requests and results, before and after a restart.
-It also checks that apps can't crowd out the workers, by taking every connection or by leaving their
-results unread. test/restarts.py fills the marks and moves them all on. It then checks that the
-relay starts with the same limit, and serves at the lowest one that it starts with.
-slow/large_memory.py repeats the last of each script's checks above, with 192 MB and 512 MB.
+It also checks that a full relay still keeps 1,024 stretches, and that apps can't crowd out the
+workers, by taking every connection or by leaving their results unread. test/restarts.py fills the
+marks and moves them all on. It then checks that the relay starts with the same limit, and serves at
+the lowest one that it starts with, even with 1,024 stretches. slow/large_memory.py repeats the last
+of each script's checks above, with 192 MB and 512 MB.

@@ -1061,7 +1061,7 @@ test "a waiting read goes to a copy as soon as a report makes it fresh enough" {
   })
 }
 
-test "an answer is judged by the need that its job carried, and a read that moves on gets a new one" {
+test "an answer is judged by its job's need, and a read that moves on gets a new one" {
   with_lagging_copy(() => {
     tell("main", "QUIET 100 200 products")
     tell("app", "READ ann products q")
