@@ -1944,3 +1944,33 @@ test "a read that races a write and a pause is served in one order or another" {
     expect receive("east") == ""
   })
 }
+
+test "a read that races a report and a write never misses the write" {
+  with_lagging_copy(() => {
+    sign_in_app("other")
+    join("west", 200)
+    expect ask("admin", "PAUSE west") == "OK paused"
+    _ = simulate(
+      only: [],
+      () => tasks.all(
+        () => tell("other", "WRITE ann products w"),
+        () => tell("app", "READ ann products q"),
+        () => tell("west", "QUIET 100 200 products"),
+      ),
+    )
+
+    if status()[2].ends_with("load=1") {
+      expect receive("main") == ""
+      serve("east", "READ 100 q", 150)
+      serve("main", "WRITE 200 w", 201)
+      expect receive("app") == "OK east 150 rows"
+    } else {
+      serve("main", "WRITE 200 w", 201)
+      wait(1s)
+      serve("main", "READ 201 q", 201)
+      expect receive("app") == "OK main 201 rows"
+    }
+
+    expect receive("other") == "OK main 201 rows" and receive("east") == ""
+  })
+}
