@@ -1,7 +1,10 @@
 # Notes
 
 ## Open questions
-There are none.
+- Should a handover ever move the new name's mark back, or clear its doubt? The ticket sets that
+  mark "to a copy" of the old name's. But if Ann has written at 210 and the guest at 201, a copy
+  would let her miss her own write, against rules 1 and 4. So she keeps the later position, and it's
+  in doubt if either mark was. In every other case it's an exact copy.
 
 ## Rules that must always hold
 1. I never read a table from a point earlier than one I've already written or seen there, on any
@@ -22,6 +25,9 @@ There are none.
    log as README.md says.
 8. A `QUIET` report never moves a mark, settles a doubt, makes a read need more than its marks, or
    affects what a read of other tables needs. With no reports, a read needs just its marks.
+9. Once a handover gets `OK`, what I did in those tables under my old name doesn't vanish under my
+   new one, even if the relay restarts.
+10. A handover changes no marks but the new name's, on the listed tables.
 
 ## Other rules
 - An app is trusted to name its callers, and the same name is the same caller in every app. Callers'
@@ -33,6 +39,11 @@ There are none.
   its turn longer than `--timeout` gets `busy`.
 - Later requests may pass one that's waiting, until the earlier ones on its tables have ended. From
   then on, only reads may pass it, and only while it waits for a write or for a copy.
+- A handover takes a turn at its tables under both names at once, as a write does under one. It
+  holds neither name's tables while it waits, and "the earlier ones" are those of both names. It
+  gets `busy` after one `--timeout` in all. If the two names are the same, it doesn't wait.
+- Whether a handover would add a mark, and so can get `full`, is judged once it has its turn. One
+  that would change no mark saves nothing, so it gets `OK` even on a full disk.
 - An answer that moves a mark is shown only once the mark is on disk. All saves share one journal,
   so a slow disk slows both reads and writes. If the save fails, a read gets `storage`, but a write
   that has been answered is still confirmed.
