@@ -146,6 +146,39 @@ pub fn Marks.would_change(self, caller: Caller, tables: [TableName], source: Sou
   tables.any(name => @get(caller, name).after_answer(source) != @get(caller, name))
 }
 
+// ## Handovers
+
+// An app's word that two callers are one person.
+pub data Handover { old_name: Caller, new_name: Caller, tables: List<TableName> }
+
+// A plain copy could move a mark back or clear its doubt, and so hide what the new name has done.
+fn Mark.combined_with(self, other: Mark) -> Mark {
+  Mark { position: max(@position, other.position), is_in_doubt: @is_in_doubt or other.is_in_doubt }
+}
+
+// Neither name may have a request running on these tables. An answer from the main worker could
+// otherwise settle the new name's doubt without having the old name's write.
+pub fn Marks.hand_over(edit self, handover: Handover) {
+  Handover { old_name, new_name, tables } = handover
+  for name in tables {
+    given = @rows.get((old_name, name)) else continue
+    @rows.put((new_name, name), @get(new_name, name).combined_with(given))
+  }
+}
+
+pub fn Marks.would_gain_by(self, handover: Handover) -> Bool {
+  Handover { old_name, new_name, tables } = handover
+  tables.any(name => @rows.has((old_name, name)) and not @rows.has((new_name, name)))
+}
+
+pub fn Marks.would_change_by(self, handover: Handover) -> Bool {
+  Handover { old_name, new_name, tables } = handover
+  @would_gain_by(handover) or tables.any(name => {
+    mark = @get(new_name, name)
+    mark.combined_with(@get(old_name, name)) != mark
+  })
+}
+
 // ## The harm that must never happen
 
 // Once a caller has had an answer about a table, no earlier answer about it will do, unless both

@@ -51,3 +51,41 @@ test "the store's rule refuses a mark that's removed or moved back" {
   expect not moved_back.only_moved_forward(before)
   expect not removed.only_moved_forward(before)
 }
+
+fn guest_to_ann(take tables: List<TableName>) -> Handover {
+  Handover { old_name: "guest", new_name: "ann", tables }
+}
+
+test "a handover copies the old name's marks on the listed tables, and adds no others" {
+  var marks = Marks()
+  marks.record("guest", ["baskets", "orders", "users"], on_main(9))
+  marks.begin_write("guest", ["orders"])
+  handover = guest_to_ann(["stock", "baskets", "orders"])
+  expect marks.would_gain_by(handover) and marks.would_change_by(handover)
+
+  marks.hand_over(handover)
+  for caller in [Caller("guest"), Caller("ann")] {
+    expect marks.get(caller, "baskets") == Mark { position: 9 }
+    expect marks.get(caller, "orders") == Mark { position: 9, is_in_doubt: true }
+  }
+
+  expect marks.count() == 5
+  expect not marks.would_gain_by(handover) and not marks.would_change_by(handover)
+}
+
+test "a handover never moves the new name's mark back, or clears its doubt" {
+  (guest_at, ann_at, later) = each((5, 9, 9), (9, 9, 9), (9, 5, 9))
+  doubted = each(List<Caller>(), ["guest"], ["ann"], ["guest", "ann"])
+  var marks = Marks()
+  marks.record("guest", ["baskets"], on_main(u64(guest_at)))
+  marks.record("ann", ["baskets"], on_main(u64(ann_at)))
+  for caller in doubted { marks.begin_write(caller, ["baskets"]) }
+
+  expected = Mark { position: u64(later), is_in_doubt: not doubted.is_empty() }
+  handover = guest_to_ann(["baskets"])
+  expect not marks.would_gain_by(handover)
+  expect marks.would_change_by(handover) == (marks.get("ann", "baskets") != expected)
+
+  marks.hand_over(handover)
+  expect marks.get("ann", "baskets") == expected
+}
