@@ -3,7 +3,7 @@
 import shared_state { KeyQueue, SharedState, Table, Tx, Visitor }
 import tasks
 import ./history { History }
-import ./marks { Need, Source }
+import ./marks { Handover, Need, Source }
 import ./names { Caller, main_worker, Position, RequestId, TableName, WorkerName }
 import ./refusal { Refusal }
 import ./routing { Candidate, Route }
@@ -71,6 +71,7 @@ pub type Switchboard {
   next_id: RequestId,
   workers: Table<WorkerName, Worker> = Table(),
   entries: Table<RequestId, Entry> = Table(),
+  handovers: Table<RequestId, Handover> = Table(),
   turns: Table<Caller, Turns> = Table(),
   pub readonly stretches: Stretches = Stretches(),
   pub readonly history: History,
@@ -79,6 +80,7 @@ pub type Switchboard {
 fn Switchboard.visit_tables(edit self, edit visitor: Visitor) {
   @workers.visit_with_rows(edit visitor, Worker.visit_tables)
   @entries.visit(edit visitor)
+  @handovers.visit(edit visitor)
   @turns.visit(edit visitor)
   @stretches.visit_tables(edit visitor)
   @history.visit_tables(edit visitor)
@@ -236,7 +238,17 @@ spec fn Switchboard.holds_its_tables(self, id: RequestId) -> Bool {
 }
 
 pub fn Switchboard.is_turn_of(self, id: RequestId) -> Bool {
-  @turns.at(@entries.at(id).request.caller).may_start(id)
+  @may_start(@entries.at(id).request.caller, id)
+}
+
+// While a handover waits for a write under one name, it mustn't hold up reads of its other tables
+// under the other. So it holds a later request back only if it would in both of its lines.
+fn Switchboard.may_start(self, caller: Caller, id: RequestId) -> Bool {
+  @turns.at(caller).may_start(id, (earlier, is_write) => {
+    handover = @handovers.get(earlier) else return true
+    other = if caller == handover.old_name { handover.new_name } else { handover.old_name }
+    @turns.at(other).holds_back(earlier, is_write)
+  })
 }
 
 // This copy is connected, isn't paused, hasn't had the read yet, and has reported a position at
@@ -334,6 +346,7 @@ pub fn Switchboard.dispatch_write(edit self, edit tx: Tx, id: RequestId) -> Bool
 pub fn Switchboard.take_turn(edit self, id: RequestId) {
   claim @holds_its_tables(id)
 
+  if not @is_turn_of(id) { panic("a request starts only in its turn") }
   @turns.at_to_edit(@entries.at(id).request.caller).start(id)
 }
 
@@ -397,9 +410,51 @@ fn Switchboard.remove(edit self, edit tx: Tx, id: RequestId) {
   caller = @entries.at(id).request.caller
   @entries.remove(id)
   @history.note_end(id)
+  @leave_line(edit tx, caller, id)
+}
+
+fn Switchboard.leave_line(edit self, edit tx: Tx, caller: Caller, id: RequestId) {
   @turns.at_to_edit(caller).leave(id)
   if @turns.at(caller).is_empty() { @turns.remove(caller) }
   tx.wake_all(turn_ended.derive_from_text(caller))
+}
+
+// ## A handover
+
+// It joins both names' lines at once, so that any two requests are in the same order everywhere.
+pub fn Switchboard.open_handover(edit self, take handover: Handover) -> RequestId {
+  require handover.old_name != handover.new_name
+
+  id = @next_id
+  @next_id += 1
+  @turns.get_or_insert(handover.old_name, Turns()).join(id, true, handover.tables)
+  @turns.get_or_insert(handover.new_name, Turns()).join(id, true, handover.tables)
+  @handovers.put(id, handover)
+  id
+}
+
+// Returns a name under which it isn't the handover's turn, if there is one.
+pub fn Switchboard.handover_waits_for(self, id: RequestId) -> Caller? {
+  Handover { old_name, new_name, .. } = @handovers.at(id)
+  if not @may_start(old_name, id) { return old_name }
+  if not @may_start(new_name, id) { return new_name }
+  none
+}
+
+// It takes both turns or neither, or else two handovers could each wait for what the other holds.
+pub fn Switchboard.start_handover(edit self, id: RequestId) {
+  if @handover_waits_for(id) is not none { panic("a handover starts only in its turn") }
+  Handover { old_name, new_name, .. } = @handovers.at(id)
+  @turns.at_to_edit(old_name).start(id)
+  @turns.at_to_edit(new_name).start(id)
+}
+
+// It's safe to repeat.
+pub fn Switchboard.close_handover(edit self, edit tx: Tx, id: RequestId) {
+  handover = copy (@handovers.get(id) else return)
+  @leave_line(edit tx, handover.old_name, id)
+  @leave_line(edit tx, handover.new_name, id)
+  @handovers.remove(id)
 }
 
 // ## A request, as its worker's tasks see it

@@ -290,3 +290,114 @@ test "a write that's stuck holds up no read of other tables" (steps: List<(Ask, 
     expect ask.kind is :write or stuck.any(((_, write)) => write.span.overlaps(ask.span))
   }
 }
+
+// ## Handovers among other requests
+
+type Person = ann | bo | cy
+
+fn Person.caller(self) -> Caller { Caller.of(@name) else panic("it's a name") }
+
+// A handover is to one of the two other people.
+type Verb = request(Kind) | handover(to_next: Bool)
+
+data Errand { verb: Verb, person: Person, span: Span }
+type Errands = List<Errand> where it.size <= 6
+
+fn Errand.people(self) -> List<Person> {
+  :handover(to_next) = @verb else return [@person]
+  [@person, Person.all[(Int(@person) + if to_next { 1 } else { 2 }) % 3]]
+}
+
+fn Errand.clashes_with(self, other: Errand) -> Bool {
+  @span.overlaps(other.span) and @people().any(person => other.people().has(person))
+}
+
+// Several callers' requests and handovers, each of which starts as soon as it may.
+data Crowd {
+  board: Switchboard = empty_board(),
+  waiting: List<(RequestId, Errand)> = [],
+  running: List<(RequestId, Errand)> = [],
+}
+
+fn Crowd.is_turn_of(self, id: RequestId, errand: Errand) -> Bool {
+  match errand.verb {
+    :request(_) => @board.is_turn_of(id)
+    :handover(_) => @board.handover_waits_for(id) is none
+  }
+}
+
+fn Crowd.start_all(edit self) {
+  while @waiting.find_last_where(((id, errand)) => @is_turn_of(id, errand)) is some(index) {
+    (id, errand) = @waiting.remove(index)
+    expect not @running.any(((_, other)) => other.clashes_with(errand))
+    match errand.verb {
+      :request(_) => @board.take_turn(id)
+      :handover(_) => @board.start_handover(id)
+    }
+
+    @running.push((id, errand))
+  }
+}
+
+fn Crowd.open(edit self, errand: Errand) {
+  tables = errand.span.tables.split(',').filter_map(name => TableName.of(name))
+  callers = errand.people().map(person => person.caller())
+  id = match errand.verb {
+    :request(kind) => @board.open(
+      Request { kind, caller: callers[0], tables, query: Frozen.of([]) },
+      Clock.monotonic(),
+    )
+    :handover(_) =>
+      @board.open_handover(Handover { old_name: callers[0], new_name: callers[1], tables })
+  }
+
+  @waiting.push((id, errand))
+  @start_all()
+}
+
+fn Crowd.finish(edit self, index: Size) -> Errand {
+  var tx = Tx.for_test()
+  (id, errand) = @running.remove(index)
+  match errand.verb {
+    :request(_) => @board.close(edit tx, id)
+    :handover(_) => for _ in 0..2 { @board.close_handover(edit tx, id) }
+  }
+
+  @start_all()
+  errand
+}
+
+test "handovers and requests all get their turns, and leave nothing behind" (connections: Errands) {
+  var crowd = Crowd {}
+  for errand in connections { crowd.open(errand) }
+
+  for _ in 0..3 {
+    waiting = crowd.waiting.map(it => it.0)
+    for _ in 0..connections.size * connections.size {
+      errand = crowd.finish(0)
+      crowd.open(errand)
+    }
+
+    expect not crowd.waiting.any(it => waiting.has(it.0))
+  }
+
+  for _ in connections { _ = crowd.finish(0) }
+  expect crowd.board.handovers.is_empty() and crowd.board.turns.is_empty()
+}
+
+test "a write that's stuck holds up no read of other tables or callers by way of a handover" (
+  steps: List<(Errand, u8?)>,
+) {
+  var crowd = Crowd {}
+  for (errand, pick) in steps {
+    crowd.open(errand)
+    if pick is some(number) { _ = crowd.finish(number % crowd.running.size) }
+  }
+
+  stuck = crowd.running.filter(((_, errand)) => errand.verb is :request(:write))
+  while crowd.running.find_where(it => not stuck.has(it)) is some(index) { _ = crowd.finish(index) }
+
+  for (_, errand) in crowd.waiting.filter(it => it.1.verb is :request(:read)) {
+    expect stuck.any(((_, write)) => write.clashes_with(errand))
+  }
+}

@@ -1,5 +1,6 @@
 // Makes one caller's requests take turns at each table. Otherwise a slow read from a lagging copy
-// could be answered after a later write or read, and show its caller the past.
+// could be answered after a later write or read, and show its caller the past. A handover stands in
+// two callers' lines, as a write in each.
 import ./names { RequestId, TableName }
 
 // A request holds its tables only while it's running. If one that's waiting did, a read of `orders`
@@ -69,17 +70,21 @@ fn Turns.index_of(self, id: RequestId) -> Size {
 // Whether a request that's waiting keeps a later one off its tables. It does once it's first in
 // line for all of them, or else it might never find them free at the same time. But a read may
 // still pass while it waits for a write or for a copy, since those may be about other tables.
-fn Turns.goes_before(self, index: Size, later: Place) -> Bool {
+fn Turns.goes_before(self, index: Size, later_is_write: Bool) -> Bool {
   require index < @places.size
 
   place = @places[index]
   if @places[..index].any(earlier => earlier.overlaps(place)) { return false }
-  if later.is_write { return true }
+  if later_is_write { return true }
   place.stage is not :waiting_for_copy
     and not @places.any(other => other.is_write and other.is_running() and other.overlaps(place))
 }
 
-fn Turns.is_held_up(self, index: Size) -> Bool {
+pub fn Turns.holds_back(self, id: RequestId, later_is_write: Bool) -> Bool {
+  @goes_before(@index_of(id), later_is_write)
+}
+
+fn Turns.is_held_up(self, index: Size, holds_back_elsewhere: fn(RequestId, Bool) -> Bool) -> Bool {
   require index < @places.size
 
   // A request is never held up by one that's about other tables.
@@ -98,19 +103,30 @@ fn Turns.is_held_up(self, index: Size) -> Bool {
   }
 
   for i in 0..index {
-    if @places[i].overlaps(place) and @goes_before(i, place) { return true }
+    if @places[i].overlaps(place)
+        and @goes_before(i, place.is_write)
+        and holds_back_elsewhere(@places[i].id, place.is_write) {
+      return true
+    }
   }
 
   false
 }
 
-pub fn Turns.may_start(self, id: RequestId) -> Bool { not @is_held_up(@index_of(id)) }
+// A waiting request holds this one back only if it would in any other line that it stands in too.
+pub fn Turns.may_start(
+  self,
+  id: RequestId,
+  holds_back_elsewhere: fn(RequestId, Bool) -> Bool,
+) -> Bool {
+  not @is_held_up(@index_of(id), holds_back_elsewhere)
+}
 
 pub fn Turns.start(edit self, id: RequestId) {
   claim @is_running(id) and @others_still_run(old self, id)
 
   index = @index_of(id)
-  if @is_held_up(index) { panic("a request starts only in its turn") }
+  if @is_held_up(index, (_, _) => false) { panic("a request starts only when its tables are free") }
   @places[index].stage = :running
 }
 
