@@ -2,34 +2,45 @@
 import server/listener
 import ./config { Timing }
 import ./memory
-import ./protocol
+import ./protocol { AppCommand }
 import ./refusal { Refusal }
 import ./relay
-import ./switchboard { Answer, Request }
+import ./switchboard { Answer }
 
 const max_line_size = 64 << 10
+
+type Reply = answer(Answer) | ok
 
 pub fn serve(edit connection: listener.Connection, timing: Timing) {
   connection.send("OK\n")
   loop {
     connection.mark_idle()
     line = connection.read_line(max_line_size)
-    request = protocol.parse_request(line) else fail Refusal.bad
+    command = protocol.parse_app_command(line) else fail Refusal.bad
     connection.flush()  // An earlier reply mustn't wait for this request.
-    answer = run(request, timing) catch refusal {
+    reply = run(command, timing) catch refusal {
       connection.send(refusal.line())
       continue
     }
 
-    send_answer(edit connection, answer)
+    match reply {
+      :answer(answer) => send_answer(edit connection, answer)
+      :ok => connection.send("OK\n")
+    }
   }
 }
 
-fn run(request: Request, timing: Timing) -> Answer {
+fn run(command: AppCommand, timing: Timing) -> Reply {
   if listener.is_stopping() { fail Refusal.try_later }
-  match request.kind {
-    :read => relay.run_read(request, timing)
-    :write => relay.run_write(request, timing)
+  match command {
+    :request(request) => match request.kind {
+      :read => :answer(relay.run_read(request, timing))
+      :write => :answer(relay.run_write(request, timing))
+    }
+    :handover(handover) => {
+      relay.run_handover(handover, timing)
+      :ok
+    }
   }
 }
 

@@ -1207,6 +1207,138 @@ test "when memory is too short for a large result, a long report is still read" 
   })
 }
 
+// ## Handovers
+
+fn connect_shop(main_at: Int) {
+  sign_in_admin()
+  for connection in ["app", "other"] { sign_in_app(connection) }
+  join("main", main_at)
+  join("east", 150)
+}
+
+// Runs a scene in which a guest has written to `baskets` at 201. East is at 150.
+fn with_guest(options: Str = "", scene: fn()) {
+  with_relay("--wait=1s --silence=1h {options}", () => {
+    connect_shop(main_at: 200)
+    expect_write("guest baskets", needs: 0, at: 201)
+    scene()
+  })
+}
+
+fn hand_over(names_and_tables: Str) {
+  expect write_bytes("app", "HANDOVER {names_and_tables}\n", 1s).bytes() == "OK\n"
+}
+
+test "after a handover, both names read the guest's write, and no worker or preview knows of it" {
+  with_guest(() => {
+    hand_over("guest ann Baskets")
+    expect receive("main") == "" and receive("east") == ""
+    expect preview("east")[1] == "reads=0 moved=0 to_copies=0 to_main=0 refused=0"
+    for caller in ["ann", "guest"] { expect_fallback("{caller} baskets", needs: 201, at: 201) }
+    expect_read("bo baskets", "east", needs: 0, at: 150)
+  })
+}
+
+test "a handover covers only the listed tables on which the old name has a mark" {
+  with_guest(() => {
+    expect_read("guest products", "east", needs: 0, at: 150)
+    hand_over("guest ann products,stock")
+    expect_read("ann products", "east", needs: 150, at: 150)
+    for name in ["stock", "baskets"] { expect_read("ann {name}", "east", needs: 0, at: 150) }
+  })
+}
+
+test "a handover doesn't tie the names together" {
+  with_guest(() => {
+    expect_read("ann baskets", "east", needs: 0, at: 150)
+    hand_over("guest ann baskets")
+    tell("east", "AT 201")
+    expect_write("guest baskets", needs: 201, at: 202)
+    expect_read("ann baskets", "east", needs: 201, at: 201)
+
+    expect_write("ann baskets", needs: 201, at: 203)
+    expect_fallback("guest baskets", needs: 202, at: 203)
+  })
+}
+
+test "a handover needs no worker, and outlasts a restart" {
+  with_guest(() => {
+    for name in ["main", "east"] { scenarios.close(name) }
+    wait(10ms)
+    hand_over("guest ann baskets")
+    if each(false, true) { power_loss() } else { kill() }
+    start([])
+    for connection in ["admin", "app", "other"] { scenarios.close(connection) }
+    connect_shop(main_at: 201)
+    expect_fallback("ann baskets", needs: 201, at: 201)
+  })
+}
+
+// Leaves a caller's table in doubt, with both workers at 202.
+fn lose_write(caller_and_tables: Str) {
+  tell("app", "WRITE {caller_and_tables} w")
+  _ = expect_job("main", "WRITE 0 w")
+  scenarios.close("main")
+  expect receive("app") == "ERR unknown"
+  join("main", 202)
+  tell("east", "AT 202")
+}
+
+test "a doubt is handed over, and each name settles its own" {
+  with_guest(() => {
+    lose_write("guest orders")
+    hand_over("guest ann orders")
+    expect_read("ann orders", "main", needs: 0, at: 202)
+    expect_read("ann orders", "east", needs: 202, at: 202)
+    expect_read("guest orders", "main", needs: 0, at: 202)
+  })
+}
+
+test "the whole mark is handed over, even if a read needs only the start of its stretch" {
+  with_guest(() => {
+    for line in ["AT 220", "QUIET 201 220 baskets"] { tell("main", line) }
+    expect_fallback("guest baskets", needs: 201, at: 220)
+    tell("east", "AT 205")
+    hand_over("guest ann baskets")
+    expect_read("ann baskets", "east", needs: 201, at: 205)
+    expect_write("ann baskets", needs: 220, at: 221)
+  })
+}
+
+test "a malformed handover ends its connection, and one with nothing to do changes nothing" {
+  with_guest(() => {
+    too_many = List.filled_by(256, index => "t{index}").join(",") + ",baskets"
+    for tables in ["", " baskets,", " baskets now", " {too_many}"] {
+      sign_in_app("bad")
+      reply = write_bytes("bad", "HANDOVER guest ann{tables}\n", 1s)
+      expect reply.bytes() == "ERR bad\n" and reply.is_closed()
+      scenarios.close("bad")
+    }
+
+    for names in ["guest guest", "nobody ann"] { hand_over("{names} baskets") }
+    expect_read("ann baskets", "east", needs: 0, at: 150)
+  })
+}
+
+test "a handover doesn't hide the new name's own later write" {
+  with_guest(() => {
+    expect_write("ann baskets", needs: 0, at: 210)
+    tell("east", "AT 201")
+    hand_over("guest ann baskets")
+    expect_fallback("ann baskets", needs: 210, at: 210)
+    expect_read("guest baskets", "east", needs: 201, at: 201)
+  })
+}
+
+test "a handover doesn't settle the new name's own doubt" {
+  with_guest(() => {
+    lose_write("ann baskets")
+    hand_over("guest ann baskets")
+    expect_read("ann baskets", "main", needs: 201, at: 202)
+    expect_read("guest baskets", "east", needs: 201, at: 202)
+  })
+}
+
 // ## Failures
 
 fn hang_up_everyone() {

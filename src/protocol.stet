@@ -1,13 +1,16 @@
 // The lines that the relay reads and sends. Each parser returns none for a line that isn't valid.
+import ./marks { Handover }
 import ./names { Caller, Position, RequestId, TableName, WorkerName }
 import ./stretches { Stretch }
 import ./switchboard { Answer, Job, Kind, Payload, Request }
 
-const max_tables = 256  // in one request or report
+const max_tables = 256  // in one request, handover or report
 const quiet_prefix = "QUIET "
 
 // The first line of a connection.
 pub type Greeting = app(token: Text) | admin(token: Text) | worker(token: Text, position: Position)
+
+pub type AppCommand = request(Request) | handover(Handover)
 
 pub type WorkerMessage =
   | at(Position)
@@ -70,7 +73,22 @@ table verb_for(kind: Kind) -> Str {
   :write => "WRITE"
 }
 
-pub fn parse_request(line: [u8]) -> Request? {
+pub fn parse_app_command(line: [u8]) -> AppCommand? {
+  if line.strip_prefix("HANDOVER ") is some(rest) { return :handover(try parse_handover(rest)) }
+  :request(try parse_request(line))
+}
+
+fn parse_handover(rest: [u8]) -> Handover? {
+  (old_name, after_old_name) = (try rest.utf8()).cut(' ')
+  (new_name, tables) = (try after_old_name).cut(' ')
+  Handover {
+    old_name: try Caller.of(old_name),
+    new_name: try Caller.of(new_name),
+    tables: try parse_tables(try tables),
+  }
+}
+
+fn parse_request(line: [u8]) -> Request? {
   (verb, after_verb) = line.cut(' ')
   (caller, after_caller) = (try after_verb).cut(' ')
   (tables, after_tables) = (try after_caller).cut(' ')

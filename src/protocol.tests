@@ -34,6 +34,10 @@ test "names and lists of tables have limits" {
     for line in ["QUIET 1 2 {name}", "QUIET 1 2 {tables}"] {
       expect (parse_worker_message(line) is none) == (extra == 1)
     }
+
+    for rest in ["{name} ann t", "guest {name} t", "guest ann {name}", "guest ann {tables}"] {
+      expect (parse_app_command("HANDOVER {rest}") is none) == (extra == 1)
+    }
   }
 }
 
@@ -61,10 +65,31 @@ test "a report with a missing or malformed part isn't valid" {
   expect parse_worker_message(line) is none
 }
 
+expect parse_app_command("HANDOVER Guest Ann Orders,users,orders")
+  == :handover(Handover { old_name: "Guest", new_name: "Ann", tables: ["orders", "users"] })
+
+test "a handover with a missing or malformed part isn't valid" {
+  line = each(
+    "HANDOVER",
+    "HANDOVER guest",
+    "HANDOVER guest ann ",
+    "HANDOVER guest ann t ",
+    "HANDOVER guest ann ,t",
+    "HANDOVER  ann t",
+    "HANDOVER guest  t",
+    "HANDOVER guest ann  t",
+    "HANDOVER guest,bo ann t",
+    "HANDOVER guest é t",
+    "handover guest ann t",
+  )
+  expect parse_app_command(line) is none
+}
+
 test "no line makes a parser panic" (rest: List<u8>) {
-  line =
-    concat([each("", "READ a ", "WORKER a ", "ANSWER 1 ", "AT ", "QUIET 1 2 ", "PREVIEW "), rest])
-  _ = (parse_greeting(line), parse_request(line))
+  start =
+    each("", "READ a ", "HANDOVER a ", "WORKER a ", "ANSWER 1 ", "AT ", "QUIET 1 2 ", "PREVIEW ")
+  line = concat([start, rest])
+  _ = (parse_greeting(line), parse_app_command(line))
   _ = (parse_worker_message(line), parse_admin_command(line))
 }
 

@@ -1,12 +1,13 @@
-// Carries one request from its caller to a worker and back. This is the part that waits.
+// Carries one request from its caller to a worker and back, or one handover to the disk. This is
+// the part that waits.
 import shared_state
 import tasks
 import server/rules
 import server/saved_state
 import ./config { Timing }
-import ./marks { Marks, Need, Source }
+import ./marks { Handover, Marks, Need, Source }
 import ./memory
-import ./names { main_worker, RequestId }
+import ./names { Caller, main_worker, RequestId }
 import ./refusal { Refusal }
 import ./state { database, State }
 import ./switchboard { Answer, attempt_ended, Board, Outcome, Request, routes_changed, turn_ended }
@@ -220,4 +221,46 @@ fn save_marks(make_edit: pure fn(edit Marks) uses nothing) {
     Log.line("can't save a caller's marks: {e}")
     fail Refusal.storage
   }
+}
+
+// ## Handovers
+
+unique type HandoverTicket { id: RequestId } cleanup close_handover(id)
+
+fn close_handover(id: RequestId) {
+  shared_state.change(Board, (board, tx) => board.close_handover(edit tx, id))
+}
+
+// Returns once the new name's marks are on disk.
+pub fn run_handover(handover: Handover, timing: Timing) {
+  if handover.old_name == handover.new_name { return }
+  ticket = HandoverTicket {
+    id: shared_state.change(Board, (board, _) => board.open_handover(handover)),
+  }
+
+  take_both_turns(ticket.id, timing)
+
+  // Only now are the marks known, since the requests that it waited for may have added some.
+  if database.state().marks.would_gain_by(handover)
+      and not memory.has_room_for_marks(database.state().marks.count()) {
+    fail Refusal.full
+  }
+
+  if not database.state().marks.would_change_by(handover) { return }
+  save_marks(marks => marks.hand_over(handover))
+}
+
+fn take_both_turns(id: RequestId, timing: Timing) {
+  give_up_at = Clock.monotonic() + timing.timeout
+  while handover_waits_for(id) is some(caller) {
+    has_moved_on = turn_ended.derive_from_text(caller)
+      .wait_until(give_up_at - Clock.monotonic(), () => handover_waits_for(id) != caller)
+    if not has_moved_on { fail Refusal.busy }
+  }
+
+  shared_state.change(Board, (board, _) => board.start_handover(id))
+}
+
+fn handover_waits_for(id: RequestId) -> Caller? {
+  shared_state.read(Board, board => board.handover_waits_for(id))
 }
