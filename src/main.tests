@@ -1339,6 +1339,155 @@ test "a handover doesn't settle the new name's own doubt" {
   })
 }
 
+// ## Handovers that wait, or are refused
+
+test "a handover waits for the old name's write, and passes on its position" {
+  with_guest(() => {
+    tell("other", "WRITE guest orders w")
+    id = expect_job("main", "WRITE 0 w")
+    tell("app", "HANDOVER guest ann orders")
+    wait(2s)
+    expect receive("app") == ""
+
+    tell("main", "ANSWER {id} 202 done")
+    expect receive("other") == "OK main 202 done" and receive("app") == "OK"
+    expect_fallback("ann orders", needs: 202, at: 202)
+  })
+}
+
+test "a handover waits for the new name's read, whose answer then can't settle the doubt" {
+  with_guest(() => {
+    tell("other", "READ ann orders q")
+    id = expect_job("east", "READ 0 q")
+    lose_write("guest orders")
+    scenarios.close("east")
+    expect id == expect_job("main", "READ 0 q")
+    tell("app", "HANDOVER guest ann orders")
+    wait(2s)
+    expect receive("app") == ""
+
+    tell("main", "ANSWER {id} 202 rows")
+    expect receive("other") == "OK main 202 rows" and receive("app") == "OK"
+    join("east", 202)
+    expect_read("ann orders", "main", needs: 202, at: 202)
+  })
+}
+
+test "a write that passes a waiting handover is handed over too, and the next one has to wait" {
+  with_guest(() => {
+    for connection in ["passing", "later"] { sign_in_app(connection) }
+    (_, read_id) = begin_request("other", "READ", "baskets")
+    tell("app", "HANDOVER guest ann baskets")
+    tell("passing", "WRITE guest baskets w")
+    write_id = expect_job("main", "WRITE 201 w")
+
+    tell("east", "ANSWER {read_id} 150 rows")
+    expect receive("other") == "OK east 150 rows"
+    tell("later", "WRITE ann baskets w")
+    expect receive("main") == "" and receive("app") == ""
+
+    tell("main", "ANSWER {write_id} 202 done")
+    expect receive("passing") == "OK main 202 done" and receive("app") == "OK"
+    serve("main", "WRITE 202 w", 203)
+    expect receive("later") == "OK main 203 rows"
+  })
+}
+
+test "a handover that waits for a write holds up neither name's reads of its other tables" {
+  with_guest(() => {
+    for connection in ["writer", "sign-in"] { sign_in_app(connection) }
+    tell("writer", "WRITE {each("guest", "ann")} orders w")
+    id = expect_job("main", "WRITE 0 w")
+    tell("sign-in", "HANDOVER guest ann orders,users")
+    expect_read("ann users", "east", needs: 0, at: 150)
+    expect_read("guest users", "east", needs: 0, at: 160)
+    hand_over("guest ann baskets")
+
+    tell("main", "ANSWER {id} 202 done")
+    expect receive("sign-in") == "OK"
+    expect_read("ann users", "east", needs: 160, at: 160)
+  })
+}
+
+test "a handover isn't confirmed, and keeps its tables, until its marks are on disk" {
+  with_guest(() => {
+    tell("east", "AT 201")
+    set_disk_fault(:slow(1s))
+    tell("app", "HANDOVER guest ann baskets")
+    tell("other", "READ ann baskets q")
+    expect receive("app") == "" and receive("east") == ""
+
+    wait(1s)
+    expect receive("app") == "OK"
+    serve("east", "READ 201 q", 201)
+  })
+}
+
+test "a handover gets busy behind a write that has timed out, and changes nothing" {
+  with_guest("--timeout=2s", () => {
+    tell("other", "WRITE guest orders w")
+    id = expect_job("main", "WRITE 0 w")
+    wait(2s)
+    expect receive("other") == "ERR unknown"
+    hand_over("guest guest orders")
+
+    tell("app", "HANDOVER guest ann baskets,orders")
+    wait(2s)
+    expect receive("app") == "ERR busy"
+    tell("main", "ANSWER {id} 202 done")
+    expect_read("ann baskets,orders", "east", needs: 0, at: 150)
+  })
+}
+
+test "a handover has one timeout for both of its turns" {
+  with_guest("--timeout=2s", () => {
+    sign_in_app("writer")
+    tell("writer", "WRITE ann orders w")
+    _ = expect_job("main", "WRITE 0 w")
+    tell("other", "READ guest orders q")
+    id = expect_job("east", "READ 0 q")
+
+    tell("app", "HANDOVER guest ann orders")
+    wait(1500ms)
+    tell("east", "ANSWER {id} 150 rows")
+    expect receive("app") == ""
+    wait(500ms)
+    expect receive("app") == "ERR busy"
+  })
+}
+
+test "a handover that can't be saved changes nothing, and one that needs no save still works" {
+  with_guest(() => {
+    hand_over("guest bo baskets")
+    set_disk_fault(:full)
+    expect ask("app", "HANDOVER guest ann baskets") == "ERR storage"
+    for names in ["guest bo", "nobody ann"] { hand_over("{names} baskets") }
+
+    set_disk_fault(:ok)
+    expect_read("ann baskets", "east", needs: 0, at: 150)
+  })
+}
+
+// test/run.py hands over to a known caller while the marks are full.
+test "a handover gets full if the request that it waited for gave it a mark to add" {
+  with_guest(() => {
+    sign_in_app("writer")
+    tell("other", "READ guest orders q")
+    read_id = expect_job("east", "READ 0 q")
+    tell("writer", "WRITE ann users w")
+    _ = expect_job("main", "WRITE 0 w")
+    tell("app", "HANDOVER guest ann orders,users")
+    tell("east", "ANSWER {read_id} 150 rows")
+    expect receive("other") == "OK east 150 rows"
+
+    runtime.simulate_memory_shortage(true)
+    scenarios.close("main")
+    expect receive("app") == "ERR full"
+    runtime.simulate_memory_shortage(false)
+    expect_read("ann orders", "east", needs: 0, at: 150)
+  })
+}
+
 // ## Failures
 
 fn hang_up_everyone() {
@@ -1534,6 +1683,7 @@ test "a shutdown lets a write finish, and refuses new requests" {
     _ = tasks.all(send_sigterm, () => {
       wait(500ms)
       expect ask("other", "READ bo orders q") == "ERR try_later"
+      expect ask("other", "HANDOVER bo cy orders") == "ERR try_later"
       tell("main", "ANSWER {id} 101 done")
       expect receive("app") == "OK main 101 done"
     })
