@@ -1675,6 +1675,19 @@ test "whatever fails, what was written, seen or paused isn't forgotten" {
   })
 }
 
+test "whatever fails, a handover that was confirmed isn't forgotten" {
+  with_guest(() => {
+    reply = simulate(() => ask("app", "HANDOVER guest ann baskets"))
+    hang_up_everyone()
+    wait(10s)
+    connect_shop(main_at: 201)
+
+    // One that wasn't confirmed can be sent again.
+    if reply != "OK" { hand_over("guest ann baskets") }
+    expect_fallback("ann baskets", needs: 201, at: 201)
+  })
+}
+
 test "a shutdown lets a write finish, and refuses new requests" {
   with_cluster(() => {
     since = checkpoint()
@@ -1729,6 +1742,7 @@ type Action =
   | write(Person, Tables)
   | lose_write(Person, Tables)
   | read(Person, Tables)
+  | hand_over(from: Person, to: Person, tables: Tables)
   | catch_up(Replica)
   | pause(Replica)
   | resume(Replica)
@@ -1813,6 +1827,15 @@ fn Model.note_answer(edit self, person: Person, tables: Tables, worker: Str, pos
   @doubts.retain(((who, name)) => who != person or not tables.names.contains(name))
 }
 
+// The new name inherits the old one's answers and doubts, and keeps its own.
+fn Model.note_handover(edit self, from: Person, to: Person, tables: Tables) {
+  for one in tables.each_alone() {
+    answers = @answers.filter(((who, seen, _)) => who == from and seen.overlaps(one))
+    for (_, _, position) in answers { @answers.push((to, one, position)) }
+    if @doubts.has((from, "{one.names}")) { @doubts.push((to, one.names)) }
+  }
+}
+
 fn Model.connect(self) {
   sign_in_admin()
   sign_in_app("app")
@@ -1858,6 +1881,10 @@ fn Model.check(edit self, action: Action) {
       expect receive("app") == "ERR unknown"
       join("main", @log)
       for name in tables.names.split(',') { @doubts.push((person, name)) }
+    }
+    :hand_over(from, to, tables) => {
+      hand_over("{from.name} {to.name} {tables.names}")
+      @note_handover(from, to, tables)
     }
     :quiet(sender, tables, length, offset) => @send_quiet(sender, tables, length, @log + offset)
     :catch_up(replica) => @positions[Int(replica)] = @log
@@ -2254,5 +2281,53 @@ test "a read that races a report and a write never misses the write" {
     }
 
     expect receive("other") == "OK main 201 rows" and receive("east") == ""
+  })
+}
+
+test "handovers that race in a circle all finish, and pass on at least what each name had" {
+  with_guest(() => {
+    sign_in_app("third")
+    expect_write("ann orders", needs: 0, at: 202)
+    expect_write("bo users", needs: 0, at: 203)
+    (first, second, third) = simulate(
+      only: [],
+      () => tasks.all(
+        () => ask("app", "HANDOVER guest ann baskets,orders,users"),
+        () => ask("other", "HANDOVER ann bo users,orders,baskets"),
+        () => ask("third", "HANDOVER bo guest orders,users,baskets"),
+      ),
+    )
+
+    expect [first, second, third].all(reply => reply == "OK")
+    expect_fallback("ann baskets", needs: 201, at: 203)
+    expect_fallback("bo orders", needs: 202, at: 203)
+    expect_fallback("guest users", needs: 203, at: 203)
+  })
+}
+
+test "a handover that races both names' requests is confirmed before them both, or after" {
+  with_guest(() => {
+    for connection in ["writer", "reader"] { sign_in_app(connection) }
+    _ = simulate(
+      only: [],
+      () => tasks.all(
+        () => tell("other", "HANDOVER guest ann baskets"),
+        () => tell("writer", "WRITE guest baskets w"),
+        () => tell("reader", "READ ann baskets q"),
+      ),
+    )
+
+    if receive("other") == "OK" {
+      serve("main", "WRITE 201 w", 202)
+      wait(1s)
+      serve("main", "READ 201 q", 202)
+      expect receive("reader") == "OK main 202 rows" and receive("east") == ""
+    } else {
+      serve("east", "READ 0 q", 150)
+      expect receive("reader") == "OK east 150 rows" and receive("other") == ""
+      serve("main", "WRITE 201 w", 202)
+      expect receive("other") == "OK"
+      expect_fallback("ann baskets", needs: 202, at: 202)
+    }
   })
 }
