@@ -423,6 +423,71 @@ async def check_reports_when_full():
         relay.wait()
 
 
+async def check_handovers_when_full():
+    options = ["--wait=1s", "--silence=1h"]
+    relay = start_relay(["main", "east"], options=options, STET_MEMORY="64M", DATA="handovers")
+    try:
+        main, east = await Worker("main", at=201).join(), await Worker("east", at=150).join()
+        app = await open_app()
+        assert await app.ask("WRITE guest baskets q") == "OK main 201 q"
+        assert await app.ask("READ ann baskets q") == "OK east 150 q"
+        await fill_memory(app)
+
+        assert await app.ask("HANDOVER guest bo baskets") == "ERR full"
+        assert await app.ask("HANDOVER nobody bo baskets") == "OK"
+        assert await app.ask("HANDOVER guest ann baskets,stock") == "OK"
+        assert await app.ask("HANDOVER guest ann baskets") == "OK"
+        began = time.monotonic()
+        assert await app.ask("READ ann baskets q") == "OK main 201 q"
+        assert time.monotonic() - began > 0.9 and main.last_mark == 201
+
+        # The largest handover moves 256 marks, and none if it would also add one.
+        main.at, first, second = 202, long_name(0), long_name(1)
+        assert await app.ask(f"WRITE {first} {MOST_TABLES} q") == "OK main 202 q"
+        assert await app.ask(f"HANDOVER {first} {second} {long_name(255)},new-0") == "ERR full"
+        assert await app.ask(f"WRITE {second} {long_name(255)} q") == "OK main 202 q"
+        assert main.last_mark == 201
+        assert await app.ask(f"HANDOVER {first} {second} {MOST_TABLES}") == "OK"
+        assert await app.ask(f"WRITE {second} {long_name(254)} q") == "OK main 202 q"
+        assert main.last_mark == 202
+        for worker in [main, east]:
+            worker.stop()
+    finally:
+        relay.kill()
+        relay.wait()
+
+
+async def check_filling_by_handovers():
+    """Marks that handovers alone have filled leave room to restart, and none of them is lost."""
+    known = []
+
+    async def hand_over_until_full(app, numbers):
+        for number in numbers:
+            reply = await app.ask(f"HANDOVER guest {long_name(number)} {MOST_TABLES}")
+            if reply == "ERR full":
+                return
+            assert reply == "OK", reply
+            known.append(long_name(number))
+
+    for is_restart in [False, True]:
+        relay = start_relay(["main"], STET_MEMORY="64M", DATA="filled-by-handovers")
+        try:
+            main, apps = await Worker("main", at=201).join(), await open_all_apps()
+            if is_restart:
+                for caller in known:
+                    assert await apps[0].ask(f"READ {caller} {long_name(255)} q") == "OK main 201 q"
+                    assert main.last_mark == 201
+            else:
+                assert await apps[0].ask(f"WRITE guest {MOST_TABLES} q") == "OK main 201 q"
+                numbers = itertools.count()
+                await asyncio.gather(*(hand_over_until_full(app, numbers) for app in apps))
+                assert len(known) > 100
+            main.stop()
+        finally:
+            relay.kill()
+            relay.wait()
+
+
 async def check_full_pool():
     relay = start_relay(STET_MEMORY="64M", DATA="full-pool")
     try:
@@ -507,6 +572,8 @@ def main():
     run(check_any_results(seed=2, copies=6, memory="64M"))
     run(check_long_wait())
     run(check_reports_when_full())
+    run(check_handovers_when_full())
+    run(check_filling_by_handovers())
     run(check_full_pool())
     check_no_room_for_apps()
     for seed in range(8):
