@@ -153,12 +153,27 @@ pub data Handover { old_name: Caller, new_name: Caller, tables: List<TableName> 
 
 // A plain copy could move a mark back or clear its doubt, and so hide what the new name has done.
 fn Mark.combined_with(self, other: Mark) -> Mark {
+  claim result.position == max(@position, other.position)
+  claim result.is_in_doubt == (@is_in_doubt or other.is_in_doubt)
+
   Mark { position: max(@position, other.position), is_in_doubt: @is_in_doubt or other.is_in_doubt }
 }
 
 // Neither name may have a request running on these tables. An answer from the main worker could
 // otherwise settle the new name's doubt without having the old name's write.
 pub fn Marks.hand_over(edit self, handover: Handover) {
+  // Only the new name's marks on the listed tables change, and only where the old name has one.
+  claim every who: Caller, name: TableName {
+    @rows.row((who, name))
+      == if who == handover.new_name
+          and handover.tables.has(name)
+          and (old self).has(handover.old_name, name) {
+            some((old self).mark(who, name).combined_with((old self).mark(handover.old_name, name)))
+          } else {
+            (old self).rows.row((who, name))
+          }
+  }
+
   Handover { old_name, new_name, tables } = handover
   for name in tables {
     given = @rows.get((old_name, name)) else continue
@@ -167,11 +182,27 @@ pub fn Marks.hand_over(edit self, handover: Handover) {
 }
 
 pub fn Marks.would_gain_by(self, handover: Handover) -> Bool {
+  claim result == any name in handover.tables {
+    @has(handover.old_name, name) and not @has(handover.new_name, name)
+  }
+
   Handover { old_name, new_name, tables } = handover
   tables.any(name => @rows.has((old_name, name)) and not @rows.has((new_name, name)))
 }
 
+// The new name has all that the old name has written or seen in these tables, doubts included.
+pub spec fn Marks.is_handed_over(self, handover: Handover) -> Bool {
+  every name in handover.tables {
+    given = @mark(handover.old_name, name)
+    mark = @mark(handover.new_name, name)
+    mark.position >= given.position and (mark.is_in_doubt or not given.is_in_doubt)
+  }
+}
+
 pub fn Marks.would_change_by(self, handover: Handover) -> Bool {
+  // It's safe to skip `hand_over` when this is false.
+  claim result == (@would_gain_by(handover) or not @is_handed_over(handover))
+
   Handover { old_name, new_name, tables } = handover
   @would_gain_by(handover) or tables.any(name => {
     mark = @get(new_name, name)
@@ -284,4 +315,38 @@ pub fn a_write_leaves_other_reads_alone(
   during = marks.need(reader, read_tables, stretches)
   marks.record(writer, written, source)
   during == before and marks.need(reader, read_tables, stretches) == before
+}
+
+// After a handover, no answer will do for the new name that would have been the past for it, or for
+// the old name in one of the listed tables. That holds whatever the stretches are by then.
+pub fn a_handover_hides_nothing(
+  edit marks: Marks,
+  handover: Handover,
+  stretches: Stretches,
+  name: TableName,
+  offered: Source,
+) -> Bool {
+  claim result
+
+  Handover { old_name, new_name, tables } = handover
+  is_past = not marks.need(new_name, [name], stretches).is_met_by(offered)
+    or (tables.has(name) and not marks.need(old_name, [name], stretches).is_met_by(offered))
+  marks.hand_over(handover)
+  not (is_past and marks.need(new_name, [name], stretches).is_met_by(offered))
+}
+
+// A handover asks nothing more or less of another caller's read, or of a read of other tables.
+pub fn a_handover_leaves_other_reads_alone(
+  edit marks: Marks,
+  handover: Handover,
+  stretches: Stretches,
+  reader: Caller,
+  read_tables: [TableName],
+) -> Bool {
+  claim result
+
+  is_affected = reader == handover.new_name and read_tables.any(name => handover.tables.has(name))
+  before = marks.need(reader, read_tables, stretches)
+  marks.hand_over(handover)
+  is_affected or marks.need(reader, read_tables, stretches) == before
 }

@@ -233,14 +233,41 @@ fn close_handover(id: RequestId) {
 
 // Returns once the new name's marks are on disk.
 pub fn run_handover(handover: Handover, timing: Timing) {
+  // The marks are read and saved only while it has both names' turns.
+  claim if succeeds and handover.old_name != handover.new_name {
+    save_handover(handover) returned _
+  }
+
+  claim before save_handover(_) {
+    switchboard.Switchboard.start_handover returned _ and close_handover never called
+  }
+
   if handover.old_name == handover.new_name { return }
   ticket = HandoverTicket {
     id: shared_state.change(Board, (board, _) => board.open_handover(handover)),
   }
 
   take_both_turns(ticket.id, timing)
+  save_handover(handover)
+}
 
-  // Only now are the marks known, since the requests that it waited for may have added some.
+// The marks aren't known until its turn, since the requests that it waits for may add some.
+fn save_handover(handover: Handover) {
+  // The new name had all of the old name's marks already, or else it's given them and they're
+  // saved.
+  claim if succeeds {
+    (any saved_state.Database<State>.state returned saved { saved.marks.is_handed_over(handover) })
+      or (save_marks returned _
+        and any Marks.hand_over(marks) returned _ { marks.is_handed_over(handover) })
+  }
+
+  // It's refused as full only if it would add a mark, and then nothing is saved.
+  claim if fails Refusal.full {
+    save_marks never called and any saved_state.Database<State>.state returned saved {
+      saved.marks.would_gain_by(handover)
+    }
+  }
+
   if database.state().marks.would_gain_by(handover)
       and not memory.has_room_for_marks(database.state().marks.count()) {
     fail Refusal.full

@@ -421,9 +421,23 @@ fn Switchboard.leave_line(edit self, edit tx: Tx, caller: Caller, id: RequestId)
 
 // ## A handover
 
+// No worker has been given anything, and nothing has been counted for a preview.
+spec fn Switchboard.has_same_work_as(self, before: Switchboard) -> Bool {
+  identical(@workers, before.workers)
+    and identical(@entries, before.entries)
+    and identical(@history, before.history)
+}
+
 // It joins both names' lines at once, so that any two requests are in the same order everywhere.
 pub fn Switchboard.open_handover(edit self, take handover: Handover) -> RequestId {
   require handover.old_name != handover.new_name
+
+  claim every caller in [handover.old_name, handover.new_name] {
+    @turns.get(caller) is some(line) and line.ends_with(result, handover.tables)
+  }
+
+  claim @handovers.get(result) is some(kept) and identical(kept, handover)
+  claim @has_same_work_as(old self)
 
   id = @next_id
   @next_id += 1
@@ -443,6 +457,12 @@ pub fn Switchboard.handover_waits_for(self, id: RequestId) -> Caller? {
 
 // It takes both turns or neither, or else two handovers could each wait for what the other holds.
 pub fn Switchboard.start_handover(edit self, id: RequestId) {
+  claim every caller in [@handovers.at(id).old_name, @handovers.at(id).new_name] {
+    @turns.get(caller) is some(line) and line.is_running(id)
+  }
+
+  claim @has_same_work_as(old self)
+
   if @handover_waits_for(id) is not none { panic("a handover starts only in its turn") }
   Handover { old_name, new_name, .. } = @handovers.at(id)
   @turns.at_to_edit(old_name).start(id)
@@ -451,6 +471,8 @@ pub fn Switchboard.start_handover(edit self, id: RequestId) {
 
 // It's safe to repeat.
 pub fn Switchboard.close_handover(edit self, edit tx: Tx, id: RequestId) {
+  claim @has_same_work_as(old self)
+
   handover = copy (@handovers.get(id) else return)
   @leave_line(edit tx, handover.old_name, id)
   @leave_line(edit tx, handover.new_name, id)
