@@ -44,6 +44,8 @@
   gets `busy` after one `--timeout` in all. If the two names are the same, it doesn't wait.
 - Whether a handover would add a mark, and so can get `full`, is judged once it has its turn. One
   that would change no mark saves nothing, so it gets `OK` even on a full disk.
+- If the disk fails partway through a save, a handover that gets `storage` may still have been
+  saved, whole, as a request's marks may. That can only make the new name's reads fresher.
 - An answer that moves a mark is shown only once the mark is on disk. All saves share one journal,
   so a slow disk slows both reads and writes. If the save fails, a read gets `storage`, but a write
   that has been answered is still confirmed.

@@ -8,6 +8,7 @@ caller and table, the relay saves a *mark*: the latest position that the caller 
 there. A read goes to the least busy copy that has reached its marks. If none has, it waits briefly,
 and then goes to the main worker. Queries and results pass through untouched. Workers can also
 report that a table hasn't changed for a while, which lets a copy that's further back serve it.
+When a guest signs in, an app can hand their marks over to their new name.
 
 ## Running it
 
@@ -101,6 +102,31 @@ A read never waits for its turn behind a write to other tables, but such a write
 in two ways. All saves share one journal, so a busy disk slows any read that moves a mark. And a
 caller's read of `users` waits for their running join of `orders` and `users`, which may be waiting
 for a write's lock in the database.
+
+#### When a caller's name changes
+
+    HANDOVER old new table,table
+
+To the relay, a shopper who fills a basket as a guest and then signs in is two callers, so her
+basket may seem to be empty. **Send `HANDOVER` at sign-in or sign-up, and wait for its `OK` before
+the first request under the new name.** Send it after the old name's last request has had its reply,
+and list every table that the old name may have written or read, up to 256 at a time.
+
+    app   > WRITE guest-17 baskets INSERT INTO baskets VALUES ('bolts')
+    app   < OK main 201 inserted
+    app   > HANDOVER guest-17 ann baskets,products
+    app   < OK
+    app   > READ ann baskets SELECT item FROM baskets
+    app   < OK main 201 bolts
+
+- On each listed table where `old` has a mark, `new` gets a copy of it, in doubt or not. But `new`
+  keeps its own position if that's later, and its own doubt, so it can't miss its own writes either.
+- `OK` means that the marks are on disk, that there was nothing to hand over, or that the names are
+  the same. No worker hears of it or has to be connected, and a preview doesn't count it.
+- It happens once. `old` keeps its marks, and if it does anything more, that needs another handover.
+- It waits while either name has a request running on those tables, and gets `busy` after
+  `--timeout`. It gets `full` only if it would add a mark while the marks are full. It can also get
+  `storage` or `try_later`. After a refusal or no reply, it's safe to send again.
 
 ### Workers: `WORKER token position`
 
@@ -200,6 +226,15 @@ Proved, taking the libraries' word for their tables and saves:
   more than its marks, and leaves the need of a read of other tables alone. With no reports, a read
   needs just its marks. It's only tested that a report is read correctly, that it's kept and joined
   when it should be, that it wakes a waiting read, and that 1,024 tables are kept and listed.
+- **Handovers.** After a handover, no position will do for the new name that would have been the
+  past for it, or for the old name in one of the listed tables. The new name's mark gets the later
+  of the two positions, and is in doubt just if either was. No other mark is changed or added. A
+  handover between two names succeeds only once the new name has those marks, and they're read and
+  saved only after it has started in both names' lines, and before it leaves them. It gets `full`
+  only if it would add a mark, and then saves nothing. Joining, starting in and leaving those lines
+  gives no worker a job, and counts nothing for a preview. It's only tested that the line is read
+  correctly, that the marks outlast a crash, that it gets `full` when it should, that it gets its
+  turn or `busy`, and that it holds up no read of other tables while it waits for a write.
 - **Every table counts.** Reading a request's list of tables drops none. A read's answer is returned
   only once it's recorded for each of them, and a write is queued only once each is recorded as in
   doubt. That those records reach the disk and outlast a crash is only tested.
@@ -240,8 +275,9 @@ That includes the rest of parsing, sign-in, matching answers to requests, waking
 waits, the length of waits and their defaults, sharing the load, when a copy is draining, and
 surviving crashes and a full disk. test/run.py fills a relay that has 64 MB, and checks that six
 known callers at a time carry on with the largest requests and results, before and after a restart.
-It also checks that a full relay still keeps 1,024 stretches, and that apps can't crowd out the
-workers, by taking every connection or by leaving their results unread. test/restarts.py fills the
-marks and moves them all on. It then checks that the relay starts with the same limit, and serves at
-the lowest one that it starts with, even with 1,024 stretches. slow/large_memory.py repeats the last
-of each script's checks above, with 192 MB and 512 MB.
+It also checks that a full relay still keeps 1,024 stretches and takes a handover that adds no mark,
+that it restarts after handovers have filled it, and that apps can't crowd out the workers, by
+taking every connection or by leaving their results unread. test/restarts.py fills the marks and
+moves them all on. It then checks that the relay starts with the same limit, and serves at the
+lowest one that it starts with, even with 1,024 stretches. slow/large_memory.py repeats the last of
+each script's checks above, with 192 MB and 512 MB.
