@@ -215,69 +215,73 @@ limits:
 
 ## What's proved, and what's tested
 
-Proved, taking the libraries' word for their tables and saves:
-- **Marks.** Once an answer about a table is recorded for a caller, no earlier position meets what
-  that caller needs from it, unless both lie in that table's stretch. No change ever removes a mark
-  or moves it back. A write doesn't change what a read of other tables needs, or what another
-  caller's does.
-- **Reports.** After any true reports, in any order, no position from before a change to a table
-  meets the need of a caller who has an answer recorded from that change or later. Even a false
-  report changes nothing that's saved and no worker's position, settles no doubt, makes no read need
-  more than its marks, and leaves the need of a read of other tables alone. With no reports, a read
-  needs just its marks. It's only tested that a report is read correctly, that it's kept and joined
-  when it should be, that it wakes a waiting read, and that 1,024 tables are kept and listed.
-- **Handovers.** After a handover, no position will do for the new name that would have been the
-  past for it, or for the old name in one of the listed tables. The new name's mark gets the later
-  of the two positions, and is in doubt just if either was. No other mark is changed or added. A
-  handover between two names succeeds only once the new name has those marks, and they're read and
-  saved only after it has started in both names' lines, and before it leaves them. It gets `full`
-  only if it would add a mark, and then saves nothing. Joining, starting in and leaving those lines
-  gives no worker a job, and counts nothing for a preview. It's only tested that the line is read
-  correctly, that the marks outlast a crash, that it gets `full` when it should, that it gets its
-  turn or `busy`, and that it holds up no read of other tables while it waits for a write.
-- **Every table counts.** Reading a request's list of tables drops none. A read's answer is returned
-  only once it's recorded for each of them, and a write is queued only once each is recorded as in
-  doubt. That those records reach the disk and outlast a crash is only tested.
-- **Turns.** A request joins its caller's line for just the tables that it lists. It's checked at
-  every start that no two in a line run on the same table at once, and one is held up only by
-  another that shares a table with it. A read has its turn when it's queued for a worker, and a
-  write takes its turn before it's saved as in doubt. It's only tested that each gets its turn, that
-  it keeps it until its answer is saved, and that a write holds up no read of other tables by way of
-  a request that's waiting between them.
-- **Routing.** A read is routed to a copy just when there's one that's connected, isn't paused,
-  hasn't been tried and has reported a position that meets the read's need, with none of its tables
-  in doubt. That need is stored as the read is queued. A read's job carries the stored need, and a
-  write's carries its whole mark. An answer can only raise its worker's position.
-- **Pauses.** The saved pauses are read again for each job, and a copy that they show as paused is
-  handed no job, even a queued one. Only the code for `PAUSE` and `RESUME` calls the function that
-  ends a pause, and a change to one copy's pause leaves the others' alone. Both commands mark their
-  change as one that may use the store's reserve when it's full. How far that goes is up to the
-  store.
+The proofs cover the relay's steps one at a time, and take the libraries' word for their tables and
+saves. These are only tested, for every rule below:
+- that the steps add up to the whole promise when requests run at the same time
+- that lines are read and written correctly, and that each answer reaches the right request
+- that what's saved reaches the disk, and outlasts a crash
+- that a request which waits is woken, and gets its turn or `busy`
+
+Proved:
+- **Marks.** Once an answer about a table is recorded for a caller, no earlier position is fresh
+  enough for them there, unless both lie in that table's stretch. No mark is ever removed or moved
+  back. A write doesn't change the need of a read of other tables, or of another caller's read.
+- **Every table counts.** None is dropped from a request's list. A read's answer is shown only once
+  it's recorded for each of them. A write is queued only once each is recorded as *in doubt*, which
+  keeps that caller's reads of it off the copies.
+- **Reports.** True reports, in any order, never make a position fresh enough if it's from before a
+  change that's recorded for the caller. Even a false report changes nothing that's saved, moves no
+  worker, settles no doubt, makes no read need more than its marks, and leaves reads of other tables
+  alone. With no reports, a read needs just its marks. That a report is kept and joined when it
+  should be, for up to 1,024 tables, is only tested.
+- **Handovers.** A handover succeeds only once the new name has the old name's marks on the listed
+  tables. Each gets the later of the two positions, and is in doubt if either was, so nothing that
+  was the past for either name there is fresh enough. No other mark changes. The marks are copied
+  during its turn under both names, and taking that turn gives no worker a job and counts nothing
+  for a preview.
+- **Turns.** A request lines up behind its caller's others for just the tables that it lists, and
+  only one that shares a table can hold it up. A read has its turn when it's queued for a worker,
+  and a write before it's recorded as in doubt. It's only tested that each keeps its turn until its
+  answer is saved, and that a write holds up no read of other tables by way of a request or a
+  handover that's waiting between them.
+- **Routing.** A read goes to a copy if, and only if, there's one that's connected, isn't paused,
+  hasn't been tried for it and is fresh enough. Its job carries the need that was stored as it was
+  queued, and a write's job carries the whole mark. An answer can only raise its worker's position.
+- **Pauses.** A copy that's saved as paused is handed no job, even one that was already queued. Only
+  the code for `PAUSE` and `RESUME` ends a pause, and changing one copy's leaves the others' alone.
+  Both may use the store's reserve when it's full, as far as that goes. It's only tested that
+  `PAUSE` saves the pause, and that `OK paused` means that no caller is waiting for the copy.
 - **Writes.** A write is queued at most once, and only for the main worker. From then on its only
   refusal is `unknown`.
-- **Queues.** A job leaves its worker's queue when it's sent, or when its request ends. A write
-  that's given up after it was sent keeps its tables. When a worker leaves, no request in its queues
-  is left waiting for it. That the queues and the requests agree at all times is only tested.
-- **Previews.** A preview makes no change to the relay's state. Its shares add up to the reads that
-  it's given, and leave none on a copy in the plan. A read is left to the main worker just if no
-  copy that would be serving was noted as fresh enough for it, when it was routed or within the
-  wait. Counting the reads, noting those copies and choosing among them are only tested.
-- **Memory.** The check that answers `full` refuses a request only if one of its tables has no mark
-  for its caller. That the others carry on, and which results are dropped, is only tested.
+- **Queues.** A job leaves its worker's queue when it's sent, or when its request ends. A write that
+  times out after it was sent keeps its tables. When a worker leaves, no request in its queues is
+  left waiting for it. That the queues list the right requests at all times is only tested.
+- **Previews.** A preview changes nothing. Its shares add up to the reads that were counted, and
+  leave none on a copy in the plan. A read is left to the main worker only if no copy that would be
+  serving was noted as fresh enough in time, and always then. Counting the reads, noting those
+  copies and the summary line are only tested. **It isn't proved that the shares are even,** and
+  with many copies that lag by different amounts, they and `moved` can be far off (REVIEWS.md).
+- **Memory.** A request or a handover gets `full` only if it needs a new mark, and such a handover
+  saves nothing. It's only tested that `full` comes when it should, and which results are dropped.
+  **It isn't proved that known callers and previews have enough memory,** and with a dozen or more
+  busy copies it has run out (REVIEWS.md).
 
-Checked on every read: the answer is compared with the read's need before it's shown, and one from
-the past is asked for again elsewhere. It's proved that this check can't be skipped, and that it
-passes an answer just if it would do for every table in the request, by the marks and stretches that
-were read as it was last routed. That this is the very need that its job carried is only tested.
+Checked each time, as the relay runs:
+- A request or a handover starts only if no other of its caller's is running on one of its tables.
+- A read's answer is shown only if it's fresh enough for every table in the request, as things stood
+  when the read was last routed. One from the past is asked for again elsewhere. It's proved that
+  this check is right and can't be skipped. That it uses the very need that the job carried is only
+  tested.
 
 The rest is only tested, on a simulated network and disk, against plain models, and on real sockets.
-That includes the rest of parsing, sign-in, matching answers to requests, waking a request that
-waits, the length of waits and their defaults, sharing the load, when a copy is draining, and
-surviving crashes and a full disk. test/run.py fills a relay that has 64 MB, and checks that six
-known callers at a time carry on with the largest requests and results, before and after a restart.
-It also checks that a full relay still keeps 1,024 stretches and takes a handover that adds no mark,
-that it restarts after handovers have filled it, and that apps can't crowd out the workers, by
-taking every connection or by leaving their results unread. test/restarts.py fills the marks and
-moves them all on. It then checks that the relay starts with the same limit, and serves at the
-lowest one that it starts with, even with 1,024 stretches. slow/large_memory.py repeats the last of
-each script's checks above, with 192 MB and 512 MB.
+That includes sign-in, the length of waits and their defaults, sharing the load, and surviving a
+full disk.
+
+test/run.py fills a relay that has 64 MB, and checks that six known callers at a time carry on with
+the largest requests and results, before and after a restart. It also checks that a full relay still
+keeps 1,024 stretches and takes a handover that adds no mark, that it restarts after handovers have
+filled it, and that apps can't crowd out the workers, by taking every connection or by leaving their
+results unread. test/restarts.py fills the marks and moves them all on. It then checks that the
+relay starts with the same limit, and serves at the lowest one that it starts with, even with 1,024
+stretches. slow/large_memory.py repeats the last of each script's checks above, with 192 MB and 512
+MB.
