@@ -89,3 +89,95 @@ README.md or NOTES.md names each of these gaps. I tried them, and each could hur
 - Full marks at `64M` with only main, through two minutes of mixed load, large results and kills.
 - A second relay on the same data, data reached through a link or replaced while in use, a journal
   that was emptied or had a bit flipped, and a file that couldn't grow during handovers.
+
+## 2027-01-09, a second look, at cb0861b
+
+The code is the same as above, so those two bugs are still open. This review looked at how
+connections are shared out, at larger memory limits and longer waits, and at what follows a pause.
+It found three more bugs. None of them lets a caller read the past.
+
+### Bugs
+
+**3. Writes to one locked table can shut out all reads, even after their app has hung up.**
+
+Input: `STET_MEMORY=64M` and default options, with tokens for main, east and west. Main and east are
+at 200, and keep reporting. `orders` is locked, so main answers no write to it. An app with just one
+connection sends `WRITE user-0 orders q`, gives up after half a second, closes the connection and
+opens another. It does that for 11 callers, and then signs in again to send `READ bo users q`.
+
+Right: east answers the read. SPEC.md says that "a write to one table never holds up reads of
+another". README.md lets apps have 11 connections, and they have none open.
+
+Seen: every sign-in got `ERR try_later` for 25 seconds, until the first write timed out. It was the
+same whether the app closed its connections or reset them.
+
+**4. A third administrator takes the connection that's kept for the main worker.**
+
+Input: `STET_MEMORY=64M`, with main, east and west connected, a pool of 11 apps, and two
+administrators, such as a monitor and a dashboard. Main leaves, a third administrator signs in to
+see why, and main dials in again.
+
+Right: main gets `OK`. README.md says of connections that "one is kept for each worker".
+
+Seen: the third administrator got `OK`, and main got `ERR try_later` on all 30 tries, a second
+apart. A write got `ERR unavailable`. Main got in as soon as one administrator left.
+
+**5. With full marks and a long `--wait`, keeping track for previews makes large results fail.**
+
+Input: `STET_MEMORY=512M` and `--wait 5s`, with main and four copies that don't lag, so that no read
+has a reason to wait. Callers and tables have names of 128 characters. New callers read 200 tables
+each until `ERR full`, which took about 8,750. Then 30 apps send requests without a break, for a
+known caller and one table at random. One in 20 is a write, and one in 100 has a result of 200 KB.
+That made about 16,000 reads a second. No preview is sent.
+
+Right: every request is answered. README.md says that full marks leave "room for about eight of the
+largest results at once", and even 30 of these are only 6 MB. Rule 6 says that keeping track for a
+preview never even delays a read.
+
+Seen: within ten seconds, nearly every 200 KB result failed, and that went on to the end. In 40
+seconds, 5,730 reads got `ERR try_later`, and 312 writes that main had confirmed got `ERR unknown`.
+With the default `--wait`, the same load had no failure. It also happened at `1G` with two copies
+and `--wait 10s`. It didn't with names of 36 characters, at `256M` or `512M`.
+
+### For the owner to decide
+
+- **A short pause can leave busy callers on the main worker for as long as they stay busy.** East
+  and west were about 500 ms behind a growing log, and served every read of 20 callers who each read
+  five times a second. I paused both for one second, and resumed them. In the next 20 seconds, all
+  1,340 reads went to main, since each answer left a mark that no copy reached in time. There were
+  no `QUIET` reports. README.md names this only as a limit of previews. Should it warn that `RESUME`
+  may not bring the reads back?
+- **A write can be sent long after its app has hung up.** While Ann's write to `t,u` was running,
+  her `WRITE ann t,v SET x=1` waited for its turn, and its app closed the connection. Her later
+  `WRITE ann v SET x=2` was confirmed. When the first write ended, main was sent `SET x=1`.
+  README.md says that a write with no reply "may have happened", but not that it may be yet to
+  happen. Should one that hasn't been sent be dropped?
+- **A worker that's slow over one long line is dropped, with all of its jobs.** These are the
+  listener's ways of holding off slow senders, so I don't count them as bugs. But NOTES.md says that
+  a large result fails only its own request, and each time another caller's small write got
+  `ERR unknown`. Should workers be exempt, or should README.md give these limits?
+  - With `--timeout 5m`, main was dropped 30 seconds into an answer that was still arriving. That
+    happened with 400 MB at 10 MB a second, and with 400 KB even under `--silence 1h`.
+  - With full marks at `64M`, main and four copies each sent 900 KB of an answer and then stopped
+    for two seconds. Main got `ERR try_later` and was dropped. With three copies, or with few marks,
+    none was.
+- **A copy that reports but never answers keeps getting reads.** With east as the only copy, five
+  reads in a row got `ERR timeout` while main was idle, and `STATUS` said `serving`. NOTES.md allows
+  this, and only a `PAUSE` ends it. Should reads avoid a copy whose jobs keep timing out?
+- **Another spelling of a table is another table.** After Ann's write to `Orders` at 200, her reads
+  of `public.orders` and `"orders"` were served by east at 1. Should README.md tell apps to use one
+  spelling?
+
+### Also tried, and nothing found
+
+- 40 kills or stops under writes to 256 tables at a time, 16 of them while the journal was being
+  rewritten. A sample of the confirmed marks was checked after each restart, and none was lost.
+- Data from the build at a1abdc9, with a mark, a doubt and a pause. A file that couldn't grow and
+  then could again. The relay frozen for 35 seconds with a write under way.
+- Full marks at `64M`, `128M`, `256M` and `1G` with default options, under load, and then a kill and
+  a restart at the same limit. That included 12 copies that all sent results of 1 MB, and four
+  minutes with a new connection for each request.
+- Up to 3,000 connections for one caller, with overlapping lists of tables, and 1,000 with handovers
+  too. No request got `busy`. In the bursts, another caller waited about 200 ms at most.
+- Two tokens for one worker, odd tokens and positions, very short and very long times, and 40
+  refused apps that kept trying while main dialed in.
