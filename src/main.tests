@@ -655,6 +655,54 @@ test "a write is remembered even if its app hangs up first" {
   })
 }
 
+// ## Queries that fail
+
+// Runs a scene in which ann's write to `orders` got `unknown`. The main worker has dialed in again
+// at 201, and east is at 150.
+fn with_unknown_write(scene: fn()) {
+  with_relay("--wait=1s --silence=1h", () => {
+    connect_shop(main_at: 200)
+    _ = begin_request("app", "WRITE", "orders")
+    scenarios.close("main")
+    expect receive("app") == "ERR unknown"
+    join("main", 201)
+    scene()
+  })
+}
+
+// Checks that a request goes straight to the main worker, whose error from 0 is passed on.
+fn expect_failure(verb: Str, caller_and_tables: Str) {
+  tell("app", "{verb} {caller_and_tables} q")
+  tell("main", "ANSWER {expect_job("main", "{verb} 0 q")} 0 syntax error")
+  expect receive("app") == "OK main 0 syntax error"
+}
+
+test "a write that fails settles its own doubt, and not an earlier write's" {
+  with_unknown_write(() => {
+    expect_failure("WRITE", "ann orders,users")
+    if each(false, true) {
+      kill()
+      start([])
+      hang_up_everyone()
+      connect_shop(main_at: 201)
+    }
+
+    expect_read("ann users", "east", needs: 0, at: 150)
+    expect_read("ann orders", "main", needs: 0, at: 201)
+    tell("east", "AT 201")
+    expect_read("ann orders", "east", needs: 201, at: 201)
+  })
+}
+
+test "a read that fails settles no doubt" {
+  with_unknown_write(() => {
+    for _ in 0..2 { expect_failure("READ", "ann orders") }
+    expect_write("ann orders", needs: 0, at: 202)
+    tell("east", "AT 202")
+    expect_read("ann orders", "east", needs: 202, at: 202)
+  })
+}
+
 // ## How long a read waits
 
 // Leaves ann's read waiting for a copy to reach 101, which east hasn't.
