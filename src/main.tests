@@ -1785,11 +1785,14 @@ table Length | positions: Int {
 type Offset = Int where -2 <= it <= 1
 
 // A report is the main worker's unless it names a copy, and ends so far from the end of the log.
+// A query that fails is answered from so far behind its worker, or else from as early as it can be.
 type Action =
   | quiet(Replica?, Tables, Length, Offset)
   | write(Person, Tables)
   | lose_write(Person, Tables)
+  | fail_write(Person, Tables, Length?)
   | read(Person, Tables)
+  | fail_read(Person, Tables, Length?)
   | hand_over(from: Person, to: Person, tables: Tables)
   | catch_up(Replica)
   | pause(Replica)
@@ -1805,6 +1808,7 @@ data Model {
   paused: [Bool; 2] = [false, false],
   answers: List<(Person, Tables, Int)> = [],
   doubts: List<(Person, Text)> = [],
+  lost_writes: List<(Person, Tables, Int)> = [],  // These really happened, at those positions.
   changes: List<(Tables, Int)> = [],
   stretches: Map<Text, List<Int>> = Map(),  // every position in each
 }
@@ -1871,7 +1875,7 @@ fn Model.readers(self, person: Person, tables: Tables) -> List<(Text, Int)> {
 
 fn Model.note_answer(edit self, person: Person, tables: Tables, worker: Str, position: Int) {
   @answers.push((person, tables, position))
-  if worker != "main" { return }
+  if worker != "main" or position < @log { return }
   @doubts.retain(((who, name)) => who != person or not tables.names.contains(name))
 }
 
@@ -1881,6 +1885,8 @@ fn Model.note_handover(edit self, from: Person, to: Person, tables: Tables) {
     answers = @answers.filter(((who, seen, _)) => who == from and seen.overlaps(one))
     for (_, _, position) in answers { @answers.push((to, one, position)) }
     if @doubts.has((from, "{one.names}")) { @doubts.push((to, one.names)) }
+    writes = @lost_writes.filter(((who, written, _)) => who == from and written.overlaps(one))
+    for (_, _, position) in writes { @lost_writes.push((to, one, position)) }
   }
 }
 
@@ -1891,7 +1897,7 @@ fn Model.connect(self) {
   for replica in Replica.all { join(replica.name, @positions[Int(replica)]) }
 }
 
-fn Model.check_read(edit self, person: Person, tables: Tables) {
+fn Model.check_read(edit self, person: Person, tables: Tables, behind: Length?) {
   readers = @readers(person, tables)
   tell("app", "READ {person.name} {tables.names} q")
   if readers[0].0 == "main" { wait(1s) }
@@ -1903,17 +1909,23 @@ fn Model.check_read(edit self, person: Person, tables: Tables) {
   id = jobs[index].words().get(1) else "none"
   expect jobs[index] == "READ {id} {@need(person, tables)} q"
 
-  tell(worker, "ANSWER {id} {position} rows")
-  expect receive("app") == "OK {worker} {position} rows"
+  answered_at = max(position - (behind?.positions else position), @need(person, tables))
+  tell(worker, "ANSWER {id} {answered_at} rows")
+  expect receive("app") == "OK {worker} {answered_at} rows"
 
   // Whatever the stretches were, it has every change that the caller has written or seen.
   for one in tables.each_alone() { expect position >= @last_change(one, @latest(person, one)) }
-  @note_answer(person, tables, worker, position)
+  for (who, written, at) in @lost_writes {
+    if who == person and written.overlaps(tables) { expect position >= at }
+  }
+
+  @note_answer(person, tables, worker, answered_at)
 }
 
 fn Model.check(edit self, action: Action) {
   match action {
-    :read(person, tables) => @check_read(person, tables)
+    :read(person, tables) => @check_read(person, tables, behind: Length.nothing)
+    :fail_read(person, tables, behind) => @check_read(person, tables, behind)
     :write(person, tables) => {
       @log += 1
       @changes.push((tables, @log))
@@ -1929,6 +1941,12 @@ fn Model.check(edit self, action: Action) {
       expect receive("app") == "ERR unknown"
       join("main", @log)
       for name in tables.names.split(',') { @doubts.push((person, name)) }
+      @lost_writes.push((person, tables, @log))
+    }
+    :fail_write(person, tables, behind) => {
+      at = @log - (behind?.positions else @log)
+      expect_write("{person.name} {tables.names}", needs: @latest(person, tables), at: at)
+      @note_answer(person, tables, "main", at)
     }
     :hand_over(from, to, tables) => {
       hand_over("{from.name} {to.name} {tables.names}")
@@ -1968,6 +1986,13 @@ test "a read goes where that list says it may, when its caller starts ahead of t
 ) {
   writes: List<Action> = [:write(:ann, :orders), :catch_up(:west), :write(:bo, :orders)]
   check_against_model(writes + [Action.write(:ann, :orders), :read(:ann, :both)] + actions)
+}
+
+test "no read misses a write whose outcome is unknown, whatever is answered afterward" (
+  actions: Actions,
+) {
+  writes: List<Action> = [:lose_write(:ann, :orders), :lose_write(:bo, :both)]
+  check_against_model(writes + actions)
 }
 
 fn check_against_model(actions: [Action]) {
