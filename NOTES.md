@@ -1,10 +1,7 @@
 # Notes
 
 ## Open questions
-- Should a handover ever move the new name's mark back, or clear its doubt? The ticket sets that
-  mark "to a copy" of the old name's. But if Ann has written at 210 and the guest at 201, a copy
-  would let her miss her own write, against rules 1 and 4. So she keeps the later position, and it's
-  in doubt if either mark was. In every other case it's an exact copy.
+None.
 
 ## Rules that must always hold
 1. I never read a table from a point earlier than one I've already written or seen there, on any
@@ -16,7 +13,7 @@
    relay restarts. Once I'm told `OK paused`, no caller is waiting for it. I can pause and resume
    even when the store is full.
 4. My write goes only to the main worker, and at most once. If nobody knows whether it happened, I'm
-   told so, and my later reads still can't miss it.
+   told so, and my later reads still can't miss it, even after a query fails.
 5. A read goes to a copy whenever one is fresh enough, and waits only briefly for one that isn't.
 6. A preview changes nothing, and accounts for every recent read. Keeping track for it never delays
    or reroutes a read.
@@ -27,7 +24,8 @@
    affects what a read of other tables needs. With no reports, a read needs just its marks.
 9. Once a handover gets `OK`, what I did in those tables under my old name doesn't vanish under my
    new one, even if the relay restarts.
-10. A handover changes no marks but the new name's, on the listed tables.
+10. A handover changes no marks but the new name's, on the listed tables. It never moves the new
+    name's mark back or clears its doubt.
 
 ## Other rules
 - An app is trusted to name its callers, and the same name is the same caller in every app. Callers'
@@ -50,7 +48,8 @@
   so a slow disk slows both reads and writes. If the save fails, a read gets `storage`, but a write
   that has been answered is still confirmed.
 - After a write whose position was never saved, that caller reads those tables only from the main
-  worker, until it has answered once.
+  worker, until it has answered from at least where it was when it was sent that job. That's its
+  position as the job left the queue, whatever it reports afterward.
 - A write's answer is passed on whatever its position, since the write has happened.
 - A write that times out after it was sent keeps its tables from its caller until the main worker
   answers or leaves. One that's still queued when it times out, or when the main worker leaves, is

@@ -142,7 +142,12 @@ The relay's promises rest on these:
 - All workers count positions in the same log, which never loses what was committed, and they report
   truthfully. The main worker's answers include every write that it has finished.
 - A worker runs its jobs side by side, and answers each once, in any order, on the connection that
-  it came by. A database error is a result like any other.
+  it came by.
+- A database error is a result like any other. **Answer a failed query with your current position.**
+  After a write whose outcome is unknown, its caller reads those tables only from the main worker,
+  until that answers from at least where it was when it was sent the job. An answer from below that
+  is passed on like any other, but settles no earlier write's doubt. A write's answer always settles
+  that write's own.
 - Before the main worker dials in again, it finishes or aborts the writes from its last connection.
 
 #### Tables that haven't changed
@@ -229,6 +234,10 @@ Proved:
 - **Every table counts.** None is dropped from a request's list. A read's answer is shown only once
   it's recorded for each of them. A write is queued only once each is recorded as *in doubt*, which
   keeps that caller's reads of it off the copies.
+- **Doubts.** A write whose outcome is unknown stays in doubt until the caller's mark has reached
+  it, whatever position their next read or write is answered from, so long as the main worker had
+  reported that far when it was sent that job. That position is noted as the job is sent. That it
+  stays with the job until the answer is recorded is only tested.
 - **Reports.** True reports, in any order, never make a position fresh enough if it's from before a
   change that's recorded for the caller. Even a false report changes nothing that's saved, moves no
   worker, settles no doubt, makes no read need more than its marks, and leaves reads of other tables

@@ -694,6 +694,18 @@ test "a write that fails settles its own doubt, and not an earlier write's" {
   })
 }
 
+test "an answer is judged by where the main worker was when it was sent that job" {
+  with_unknown_write(() => {
+    tell("east", "AT 210")
+    tell("app", "READ ann orders q")
+    id = expect_job("main", "READ 0 q")
+    (report, at, next_worker) = each((210, 201, "east"), (190, 200, "main"))
+    for line in ["AT {report}", "ANSWER {id} {at} rows"] { tell("main", line) }
+    expect receive("app") == "OK main {at} rows"
+    expect_read("ann orders", next_worker, needs: at, at: 210)
+  })
+}
+
 test "a read that fails settles no doubt" {
   with_unknown_write(() => {
     for _ in 0..2 { expect_failure("READ", "ann orders") }

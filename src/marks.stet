@@ -12,7 +12,11 @@ pub data Mark {
 }
 
 // The point in the log that an answer came from.
-pub data Source { position: Position, is_main: Bool }
+pub data Source {
+  position: Position,
+  is_main: Bool,
+  sent_at: Position = 0,  // where its worker was when it was sent the job
+}
 
 // How fresh an answer has to be.
 pub data Need { position: Position = 0, is_main_only: Bool = false }
@@ -93,8 +97,17 @@ pub fn Marks.need(self, caller: Caller, tables: [TableName], stretches: Stretche
   need
 }
 
-// This is saved before a write is sent, in case its answer never arrives or can't be saved.
-pub fn Marks.begin_write(edit self, caller: Caller, tables: [TableName]) {
+// This is saved before a write is sent, in case its answer never arrives or can't be saved. Returns
+// the write's own doubts, which are the tables that no earlier write has left in doubt.
+pub fn Marks.begin_write(
+  edit self,
+  caller: Caller,
+  tables: [TableName],
+) -> ignorable List<TableName> {
+  claim every name: TableName {
+    result.has(name) == (tables.has(name) and not (old self).mark(caller, name).is_in_doubt)
+  }
+
   claim every who: Caller, name: TableName {
     @mark(who, name)
       == if who == caller and tables.has(name) {
@@ -104,46 +117,65 @@ pub fn Marks.begin_write(edit self, caller: Caller, tables: [TableName]) {
       }
   }
 
+  own_doubts = tables.filter(name => not @get(caller, name).is_in_doubt)
   for name in tables {
     @rows.put((caller, name), Mark { ..@get(caller, name), is_in_doubt: true })
   }
+
+  own_doubts
 }
 
-// The main worker has every write that has ended, so any answer from it settles a doubt.
-fn Mark.after_answer(self, source: Source) -> Mark {
+// The main worker has every write that has ended by the time it's sent a job. But an answer from
+// before that point, as a failed query's may be, says nothing of where an earlier write is.
+fn Mark.after_answer(self, source: Source, is_own_doubt: Bool) -> Mark {
   claim result.position == max(@position, source.position)
-  claim result.is_in_doubt == (@is_in_doubt and not source.is_main)
+  claim result.is_in_doubt
+    == (@is_in_doubt
+      and (not source.is_main or (source.position < source.sent_at and not is_own_doubt)))
 
-  Mark {
-    position: max(@position, source.position),
-    is_in_doubt: @is_in_doubt and not source.is_main,
-  }
+  is_settled = source.is_main and (is_own_doubt or source.position >= source.sent_at)
+  Mark { position: max(@position, source.position), is_in_doubt: @is_in_doubt and not is_settled }
 }
 
 // Remembers the answer to a read or a write. No write of the caller's to these tables may still be
-// running.
-pub fn Marks.record(edit self, caller: Caller, tables: [TableName], source: Source) {
+// running. For a write, `own_doubts` is what `begin_write` returned.
+pub fn Marks.record(
+  edit self,
+  caller: Caller,
+  tables: [TableName],
+  source: Source,
+  own_doubts: [TableName] = [],
+) {
   claim every who: Caller, name: TableName {
     @mark(who, name)
       == if who == caller and tables.has(name) {
-        (old self).mark(who, name).after_answer(source)
+        (old self).mark(who, name).after_answer(source, own_doubts.has(name))
       } else {
         (old self).mark(who, name)
       }
   }
 
   for name in tables {
-    @rows.put((caller, name), @get(caller, name).after_answer(source))
+    @rows.put((caller, name), @get(caller, name).after_answer(source, own_doubts.has(name)))
   }
 }
 
-pub fn Marks.would_change(self, caller: Caller, tables: [TableName], source: Source) -> Bool {
+pub fn Marks.would_change(
+  self,
+  caller: Caller,
+  tables: [TableName],
+  source: Source,
+  own_doubts: [TableName],
+) -> Bool {
   // It's safe to skip `record` when this is false.
   claim result == any name in tables {
-    @mark(caller, name).after_answer(source) != @mark(caller, name)
+    @mark(caller, name).after_answer(source, own_doubts.has(name)) != @mark(caller, name)
   }
 
-  tables.any(name => @get(caller, name).after_answer(source) != @get(caller, name))
+  tables.any(name => {
+    mark = @get(caller, name)
+    mark.after_answer(source, own_doubts.has(name)) != mark
+  })
 }
 
 // ## Handovers
@@ -236,6 +268,29 @@ pub fn the_past_is_refused(
   not (is_past and marks.need(caller, read_tables, stretches).is_met_by(offered))
 }
 
+// A write whose outcome is unknown really happened at `happened_at`, which the main worker had
+// reached when it was sent the caller's next job. Whatever that job is, and wherever it's answered
+// from, no copy is then trusted with a position from before the write.
+pub fn an_unknown_write_is_never_missed(
+  edit marks: Marks,
+  caller: Caller,
+  written: TableName,
+  happened_at: Position,
+  next_is_write: Bool,
+  next_tables: [TableName],
+  next_answer: Source,
+  copy_at: Position,
+) -> Bool {
+  claim result
+
+  if next_answer.is_main and next_answer.sent_at < happened_at { return true }
+  marks.begin_write(caller, [written])
+  own_doubts = if next_is_write { marks.begin_write(caller, next_tables) } else { List() }
+  marks.record(caller, next_tables, next_answer, own_doubts)
+  offered = Source { position: copy_at, is_main: false }
+  copy_at >= happened_at or not marks.need(caller, [written], Stretches()).is_met_by(offered)
+}
+
 // What a worker at `reached` said of some tables.
 pub data Report { tables: List<TableName>, stretch: Stretch, reached: Position }
 
@@ -311,9 +366,9 @@ pub fn a_write_leaves_other_reads_alone(
 
   if reader == writer and read_tables.any(name => written.has(name)) { return true }
   before = marks.need(reader, read_tables, stretches)
-  marks.begin_write(writer, written)
+  own_doubts = marks.begin_write(writer, written)
   during = marks.need(reader, read_tables, stretches)
-  marks.record(writer, written, source)
+  marks.record(writer, written, source, own_doubts)
   during == before and marks.need(reader, read_tables, stretches) == before
 }
 

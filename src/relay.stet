@@ -7,7 +7,7 @@ import server/saved_state
 import ./config { Timing }
 import ./marks { Handover, Marks, Need, Source }
 import ./memory
-import ./names { Caller, main_worker, RequestId }
+import ./names { Caller, main_worker, RequestId, TableName }
 import ./refusal { Refusal }
 import ./state { database, State }
 import ./switchboard { Answer, attempt_ended, Board, Outcome, Request, routes_changed, turn_ended }
@@ -46,8 +46,11 @@ pub fn run_read(request: Request, timing: Timing) -> Answer {
       and last is_fresh_enough(need, result) returned true
   }
 
-  claim if succeeds { remember(request, result) returned _ }
-  claim before remember(_, _) { close never called }
+  claim if succeeds { remember(request, result, _) returned _ }
+  claim before remember(_, _, _) { close never called }
+
+  // A read has no doubts of its own to settle.
+  claim before remember(_, _, own_doubts) { own_doubts.is_empty() }
 
   ticket = open(request)
   stop_waiting_at = Clock.monotonic() + timing.wait
@@ -57,7 +60,7 @@ pub fn run_read(request: Request, timing: Timing) -> Answer {
     match outcome {
       :answered(answer) => {
         if is_fresh_enough(need, answer) {
-          remember(request, answer)
+          remember(request, answer, own_doubts: [])
           return answer
         }
 
@@ -139,29 +142,35 @@ pub fn run_write(request: Request, timing: Timing) -> Answer {
 
   // It takes its turn first, so that no read beside it can settle the doubt too soon.
   claim before save_doubt(_) { switchboard.Switchboard.take_turn returned _ }
-  claim before remember(_, _) { close never called }
+  claim before remember(_, _, _) { close never called }
 
   // From then on, its caller is never told that it didn't happen.
   claim if fails and dispatch_write(_) returned true { fails Refusal.unknown }
 
   // The answer that confirms it is the one that the relay tries to remember.
-  claim if succeeds { remember(request, result) called }
+  claim if succeeds { remember(request, result, _) called }
+
+  // Its own doubts are the ones that it saved.
+  claim before remember(_, _, own_doubts) {
+    last save_doubt(request) returned saved and saved == own_doubts
+  }
 
   ticket = open(request)
   wait_for_turn(ticket.id, request, timing)
   if not shared_state.read(Board, board => board.has_main()) { fail Refusal.unavailable }
   shared_state.change(Board, (board, _) => board.take_turn(ticket.id))
 
-  save_doubt(request)
+  own_doubts = save_doubt(request)
   if not dispatch_write(ticket.id) { fail Refusal.unavailable }
   some(:answered(answer)) = wait_for_outcome(ticket.id, timing) else fail Refusal.unknown
 
   // If this can't be saved, the doubt stays, and sends the caller's next read to the main worker.
-  remember(request, answer) catch _ {}
+  remember(request, answer, own_doubts) catch _ {}
   answer
 }
 
-fn save_doubt(request: Request) {
+// Returns the tables that no earlier write had left in doubt.
+fn save_doubt(request: Request) -> List<TableName> {
   // Every table that the write lists is saved as in doubt.
   claim if succeeds { save_marks returned _ }
   claim if succeeds {
@@ -205,16 +214,17 @@ spec fn was_saved(request: Request, answer: Answer) -> Bool {
 }
 
 // Returns once the caller's marks are on disk. Most of a quiet table's answers don't move them.
-fn remember(request: Request, answer: Answer) {
+fn remember(request: Request, answer: Answer, own_doubts: [TableName]) {
   // Every table's mark had reached the answer already, or else it's moved there and saved.
   claim if succeeds { was_on_disk(request, answer) or was_saved(request, answer) }
 
   source = answer.source()
-  if not database.state().marks.would_change(request.caller, request.tables, source) { return }
-  save_marks(marks => marks.record(request.caller, request.tables, source))
+  Request { caller, tables, .. } = request
+  if not database.state().marks.would_change(caller, tables, source, own_doubts) { return }
+  save_marks(marks => marks.record(caller, tables, source, own_doubts))
 }
 
-fn save_marks(make_edit: pure fn(edit Marks) uses nothing) {
+fn save_marks<T: Copy + Owned>(make_edit: pure fn(edit Marks) -> T uses nothing) -> T {
   claim if succeeds { saved_state.Database.change returned _ }
 
   database.change(rules.no_caller(), (state, _) => make_edit(edit state.marks)) catch e {

@@ -27,10 +27,11 @@ pub data Request { kind: Kind, caller: Caller, tables: List<TableName>, query: P
 // What a worker is sent.
 pub data Job { id: RequestId, kind: Kind, position: Position, query: Payload }
 
-pub data Answer { worker: WorkerName, position: Position, body: Payload }
+// `sent_at` is where the worker was when it was sent the job.
+pub data Answer { worker: WorkerName, position: Position, sent_at: Position, body: Payload }
 
 pub fn Answer.source(self) -> Source {
-  Source { position: @position, is_main: @worker == main_worker }
+  Source { position: @position, is_main: @worker == main_worker, sent_at: @sent_at }
 }
 
 // A worker's result, or why the relay couldn't keep it.
@@ -50,7 +51,8 @@ data Entry {
   request: Request,
   stage: Stage = :waiting,
   tried: List<WorkerName> = [],
-  need: Need = Need {},  // a read's, when it was last routed
+  need: Need = Need {},   // a read's, when it was last routed
+  sent_at: Position = 0,  // where its worker was when it was last sent
 }
 
 data Worker {
@@ -495,6 +497,9 @@ pub fn Switchboard.take_job(edit self, edit tx: Tx, saved: State, name: WorkerNa
     not @workers.at(name).unsent.has(job.id) and @workers.at(name).unanswered.has(job.id)
   }
 
+  // Its answer will be judged by where the worker is now.
+  claim if result is some(job) { @entries.at(job.id).sent_at == @position(name) }
+
   // A read's job carries the need that it was routed by, whatever has been reported since.
   // A write's carries its caller's whole mark.
   claim if result is some(job) {
@@ -513,6 +518,7 @@ pub fn Switchboard.take_job(edit self, edit tx: Tx, saved: State, name: WorkerNa
   edit worker = @workers.at_to_edit(name)
   id = try worker.unsent.pop_front()
   worker.unanswered.push_back(id)
+  @entries.at_to_edit(id).sent_at = worker.position
   Entry { request, need, .. } = @entries.at(id)
   position = match request.kind {
     :read => need.position
@@ -564,8 +570,9 @@ pub fn Switchboard.answer(
   // An answer may come from a snapshot that's older than the worker's last report.
   @report(edit tx, name, max(position, @workers.at(name).position), now)
 
+  sent_at = @entries.get(id)?.sent_at else return true  // It's a read that has been closed.
   outcome: Outcome = match body {
-    :kept(bytes) => :answered(Answer { worker: name, position, body: bytes })
+    :kept(bytes) => :answered(Answer { worker: name, position, sent_at, body: bytes })
     :dropped(refusal) => :dropped(refusal)
   }
 
