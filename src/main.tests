@@ -655,6 +655,20 @@ test "a write is remembered even if its app hangs up first" {
   })
 }
 
+// ## Apps that hang up
+
+test "a write that's waiting for its turn is never sent once its app has hung up" {
+  with_cluster(() => {
+    (_, id) = begin_request("app", "WRITE", "t,u")
+    tell("other", "WRITE ann t,v SET x=1")
+    scenarios.close("other")
+    wait(2s)
+    tell("main", "ANSWER {id} 101 done")
+    expect receive("app") == "OK main 101 done" and receive("main") == ""
+    expect_read("ann v", "east", needs: 0, at: 80)
+  })
+}
+
 // ## Queries that fail
 
 // Runs a scene in which ann's write to `orders` got `unknown`. The main worker has dialed in again
