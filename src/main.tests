@@ -669,6 +669,31 @@ test "a write that's waiting for its turn is never sent once its app has hung up
   })
 }
 
+type Obstacle = turn | disk | queue
+
+// The write is held up for so long. Its app hangs up after `patience`, if that comes first.
+test "a write is sent just if its app is still there, or it isn't yet a second old" {
+  with_cluster(() => {
+    obstacle = each(Obstacle.all)
+    (patience, held_for, is_sent) =
+      each((0s, 900ms, true), (0s, 1100ms, false), (2s, 2100ms, false), (1h, 2100ms, true))
+    (_, id) = begin_request("app", "READ", if obstacle is :turn { "orders" } else { "users" })
+    if obstacle is :disk { set_disk_fault(:slow(held_for)) }
+    if obstacle is :queue { clog("main") }
+
+    tell("other", "WRITE ann orders first\nWRITE ann stock later")
+    wait(min(patience, held_for))
+    if patience < held_for {
+      scenarios.close("other")
+      wait(held_for - patience)
+    }
+
+    tell("east", "ANSWER {id} 80 rows")
+    jobs = write_bytes_until("main", "", 5s, _ => false).bytes()
+    expect jobs.contains(" first\n") == is_sent and not jobs.contains("later")
+  })
+}
+
 // ## Queries that fail
 
 // Runs a scene in which ann's write to `orders` got `unknown`. The main worker has dialed in again

@@ -5,6 +5,7 @@ The test runner starts this in an empty folder, and sets PROGRAM and PORT.
 """
 import asyncio
 import contextlib
+import itertools
 import socket
 import struct
 
@@ -12,8 +13,8 @@ from run import Connection, Worker, open_all_apps, open_app, run, start_relay, t
 
 
 @contextlib.contextmanager
-def running_relay(data, **settings):
-    options = ["--wait=1s", "--silence=1h"]
+def running_relay(data, wait="1s", **settings):
+    options = [f"--wait={wait}", "--silence=1h"]
     relay = start_relay(options=options, DATA=data, **{"STET_MEMORY": "64M"} | settings)
     try:
         yield
@@ -86,10 +87,58 @@ async def check_quick_answer():
         assert await app.reader.read() == b"OK east 200 rows\n"
 
 
+async def check_every_wait(hang_up, delay):
+    """Wherever a line is waiting when its app hangs up, it ends as a timeout would end it."""
+    with running_relay(f"waits-{hang_up.__name__}-{delay}", wait="1h"):
+        main, east, writer = await join("main", 200), await join("east", 150), await open_app()
+        writer.send("WRITE ann fresh w")
+        main.send(f"ANSWER {await expect_job(main, 'WRITE 0 w')} 201 done")
+        assert await writer.receive() == "OK main 201 done"
+        writer.send("WRITE ann locked w")
+        locked_id = await expect_job(main, "WRITE 0 w")
+
+        refusals = {
+            "READ ann locked q": "busy",  # These four wait for their turns.
+            "WRITE ann locked w": "busy",
+            "HANDOVER ann bo locked": "busy",
+            "HANDOVER bo ann locked": "busy",
+            "READ ann fresh q": "timeout",  # It waits for a copy.
+            "READ bo users sent": "timeout",
+            "WRITE bo orders sent": "unknown",
+        }
+        apps = {line: await open_app() for line in refusals}
+        for line, app in apps.items():
+            app.send(f"{line}\nWRITE cy stock later")
+        await expect_job(east, "READ 0 sent")
+        await expect_job(main, "WRITE 0 sent")
+        await asyncio.sleep(delay)
+        for app in apps.values():
+            hang_up(app)
+        await asyncio.sleep(2)
+
+        # The writer has stayed, so it keeps its connection, and gets its answer.
+        others = await open_all_apps()
+        assert len(others) == 10, len(others)
+        if hang_up is close_sending_side:
+            for line, app in apps.items():
+                assert await app.reader.read() == f"ERR {refusals[line]}\n".encode(), line
+        east.send("AT 202")
+        main.send(f"ANSWER {locked_id} 202 done")
+        assert await writer.receive() == "OK main 202 done"
+
+        # Nothing else has been sent or handed over.
+        writer.send("READ bo locked next")
+        await expect_job(east, "READ 0 next")
+        others[0].send("WRITE ann locked next")
+        await expect_job(main, "WRITE 202 next")
+
+
 def main():
     for hang_up in [close, reset]:
         run(check_locked_table(hang_up))
     run(check_quick_answer())
+    for hang_up, delay in itertools.product([close, reset, close_sending_side], [0.1, 1.2]):
+        run(check_every_wait(hang_up, delay))
 
 
 if __name__ == "__main__":
