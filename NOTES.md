@@ -13,7 +13,8 @@ None.
    relay restarts. Once I'm told `OK paused`, no caller is waiting for it. I can pause and resume
    even when the store is full.
 4. My write goes only to the main worker, and at most once. If nobody knows whether it happened, I'm
-   told so, and my later reads still can't miss it, even after a query fails.
+   told so, and my later reads still can't miss it, even after a query fails or my app hangs
+   up.
 5. A read goes to a copy whenever one is fresh enough, and waits only briefly for one that isn't.
 6. A preview changes nothing, and accounts for every recent read. Keeping track for it never delays
    or reroutes a read.
@@ -56,6 +57,11 @@ None.
   never sent, though it too gets `unknown`.
 - A write that was never sent leaves its tables in doubt too, if the main worker left while it was
   being saved or was queued, or it timed out in the queue.
+- A request's age counts from when the relay starts on its line. One that's ended because its app
+  hung up is sent the refusal that a timeout would give: `busy` if it was waiting for its turn, and
+  otherwise `timeout` for a read and `unknown` for a write.
+- A hang-up also stops the wait for a slow disk, unless a worker answered within the second. The
+  request or handover then ends as if its save had failed, though it may still be saved.
 - A worker that keeps reporting isn't dropped for a job that it hasn't answered.
 - A read doesn't wait if no copy is serving. It gets `unavailable` if it then has no main worker,
   and so does a write.

@@ -98,6 +98,13 @@ up to 256, in a line of up to 64 KiB. A connection carries one request at a time
 use a pool. After `ERR unknown`, or no reply, a write may have happened. After any other refusal it
 hasn't.
 
+**Keep the connection open, in both directions, until the reply comes.** Once a request or a
+handover is a second old and its app has closed or reset the connection, it ends as if it had timed
+out, and the connection no longer counts. Closing only the sending side counts as closing, though a
+request that's answered within the second still gets its reply. A write that was sent keeps its
+tables and its doubt, one that wasn't is never sent, and later lines on that connection aren't run.
+TCP can hide a close behind more than about 100 KB of such lines, and `--timeout` then applies.
+
 A read never waits for its turn behind a write to other tables, but such a write can still slow it,
 in two ways. All saves share one journal, so a busy disk slows any read that moves a mark. And a
 caller's read of `users` waits for their running join of `orders` and `users`, which may be waiting

@@ -694,6 +694,44 @@ test "a write is sent just if its app is still there, or it isn't yet a second o
   })
 }
 
+test "a request that's answered within the second is saved, even if its app has hung up" {
+  with_cluster(() => {
+    (worker, id) = begin_request("other", each("READ", "WRITE"), "orders")
+    scenarios.close("other")
+
+    // Its save has to wait behind another.
+    set_disk_fault(:slow(2s))
+    expect write_bytes("admin", "PAUSE west\n", 1ms).bytes() == ""
+    tell(worker, "ANSWER {id} 90 rows")
+    wait(5s)
+    set_disk_fault(:ok)
+    tell("east", "AT 90")
+    expect_read("ann orders", "east", needs: 90, at: 90)
+  })
+}
+
+test "a write that was sent keeps its tables and its doubt after its app has hung up" {
+  with_cluster(() => {
+    (_, id) = begin_request("other", "WRITE", "orders")
+    scenarios.close("other")
+    wait(2s)
+    tell("app", "READ ann orders q")
+    expect receive("main") == "" and receive("east") == ""
+    serve_after("main", "ANSWER {id} 101 done", "READ 0 q", 101)
+    expect receive("app") == "OK main 101 rows"
+  })
+}
+
+test "a paused copy stops draining once the app that it was reading for has hung up" {
+  with_cluster(() => {
+    _ = begin_request("app", "READ", "orders")
+    scenarios.close("app")
+    expect ask("admin", "PAUSE east") == "OK draining"
+    wait(1s)
+    expect ask("admin", "PAUSE east") == "OK paused"
+  })
+}
+
 // ## Queries that fail
 
 // Runs a scene in which ann's write to `orders` got `unknown`. The main worker has dialed in again
@@ -1810,6 +1848,18 @@ test "a shutdown tells a caller that their unanswered write may have happened" {
     _ = expect_job("main", "WRITE 0 w")
     send_sigterm()
     expect receive("app") == "ERR unknown"
+  })
+}
+
+test "a shutdown doesn't wait for ever for a read that's being saved" {
+  with_cluster(() => {
+    (_, id) = begin_request("app", "READ", "orders")
+    set_disk_fault(:slow(1h))
+    tell("east", "ANSWER {id} 90 rows")
+    began = Clock.monotonic()
+    send_sigterm()
+    expect Clock.monotonic() - began < 10s
+    expect receive("app") == "ERR storage"
   })
 }
 

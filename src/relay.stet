@@ -38,7 +38,8 @@ fn open(request: Request) -> Ticket {
 
 // ## Reads
 
-pub fn run_read(request: Request, timing: Timing) -> Answer {
+// Wakes `answered` once only the save is left.
+pub fn run_read(request: Request, timing: Timing, answered: tasks.Notify) -> Answer {
   // Nothing is shown to a caller until it has been checked against the need that the read was last
   // routed by, and remembered.
   claim if succeeds {
@@ -60,6 +61,7 @@ pub fn run_read(request: Request, timing: Timing) -> Answer {
     match outcome {
       :answered(answer) => {
         if is_fresh_enough(need, answer) {
+          answered.wake_all()
           remember(request, answer, own_doubts: [])
           return answer
         }
@@ -113,7 +115,7 @@ fn dispatch_read(
       :wait => _ = routes_changed.wait_until(patience, () => not has_to_wait(id))
     }
 
-    if tasks.is_canceled() { fail Refusal.unavailable }
+    if tasks.is_canceled() { fail Refusal.timeout }
     shared_state.change(Board, (board, tx) => board.retry(edit tx, id))
   }
 }
@@ -135,7 +137,8 @@ fn is_fresh_enough(need: Need, answer: Answer) -> Bool {
 
 // ## Writes
 
-pub fn run_write(request: Request, timing: Timing) -> Answer {
+// Wakes `answered` once only the last save is left.
+pub fn run_write(request: Request, timing: Timing, answered: tasks.Notify) -> Answer {
   // A write is handed over at most once, and only after the disk says that it may have happened.
   claim dispatch_write.calls.size <= 1
   claim before dispatch_write(_) { save_doubt(request) returned _ }
@@ -163,6 +166,7 @@ pub fn run_write(request: Request, timing: Timing) -> Answer {
   own_doubts = save_doubt(request)
   if not dispatch_write(ticket.id) { fail Refusal.unavailable }
   some(:answered(answer)) = wait_for_outcome(ticket.id, timing) else fail Refusal.unknown
+  answered.wake_all()
 
   // If this can't be saved, the doubt stays, and sends the caller's next read to the main worker.
   remember(request, answer, own_doubts) catch _ {}
@@ -194,7 +198,7 @@ fn wait_for_turn(id: RequestId, request: Request, timing: Timing) {
   if not has_turn { fail Refusal.busy }
 }
 
-// Returns none if the worker takes too long.
+// Returns none if the worker takes too long, or the app hangs up.
 fn wait_for_outcome(id: RequestId, timing: Timing) -> Outcome? {
   _ = attempt_ended.derive(id)
     .wait_until(timing.timeout, () => shared_state.read(Board, board => board.has_outcome(id)))

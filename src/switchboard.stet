@@ -397,7 +397,9 @@ pub fn Switchboard.close(edit self, edit tx: Tx, id: RequestId) {
       // A write that has been sent keeps its tables until the main worker is done with it.
       // Otherwise a read could settle the caller's doubt just before the write took effect.
       if entry.request.kind is :write and @workers.at(name).unanswered.has(id) {
-        @entries.at_to_edit(id).stage = :abandoned
+        // Apps that hang up can leave many of these behind, so the query isn't kept.
+        request = Request { ..entry.request, query: Frozen.of([]) }
+        @entries.put(id, Entry { request, stage: :abandoned })
         return
       }
 

@@ -55,6 +55,19 @@ test "a read that's closed at any stage leaves nothing behind" {
   expect board.entries.is_empty() and board.turns.is_empty() and board.load("east") == 0
 }
 
+test "a write that's given up after it was sent keeps its tables, and not its query" {
+  var tx = Tx.for_test(), board = board_with(edit tx, ["main"])
+  write = Request { kind: :write, caller: "ann", tables: ["orders"], query: Frozen.of(['w']) }
+  id = board.open(write, Clock.monotonic())
+  board.take_turn(id)
+  expect board.dispatch_write(edit tx, id) and board.take_job(edit tx, State(), "main")?.id == id
+
+  board.close(edit tx, id)
+  expect board.entries.at(id).request.query.is_empty()
+  next_id = board.open_read("ann")
+  expect not board.is_turn_of(next_id)
+}
+
 // ## The switchboard against a model
 
 table Tables | names: Str {
