@@ -9,7 +9,7 @@ import itertools
 import socket
 import struct
 
-from run import Connection, Worker, open_all_apps, open_app, run, start_relay, token
+from run import LAGS, PORT, Connection, Worker, open_all_apps, open_app, run, start_relay, token
 
 
 @contextlib.contextmanager
@@ -133,7 +133,42 @@ async def check_every_wait(hang_up, delay):
         await expect_job(main, "WRITE 202 next")
 
 
+async def expect_refusal(role):
+    """Returns the connection, whose own side is still open."""
+    reader, writer = await asyncio.open_connection("127.0.0.1", PORT)
+    writer.write(f"{role.upper()} {token(role)}\n".encode())
+    assert await reader.readline() == b"ERR try_later\n"
+    assert await reader.read() == b""
+    return writer
+
+
+async def open_admins(count):
+    return [await Connection.open(f"ADMIN {token('admin')}") for _ in range(count)]
+
+
+async def check_third_administrator():
+    with running_relay("third-administrator"):
+        main, *copies = [await join(name, 200) for name in LAGS]
+        apps, admins = [await open_app() for _ in range(11)], await open_admins(2)
+        await main.close()
+        refused = await expect_refusal("admin")
+
+        main = await join("main", 200)
+        apps[0].send("WRITE ann orders w")
+        main.send(f"ANSWER {await expect_job(main, 'WRITE 0 w')} 201 done")
+        assert await apps[0].receive() == "OK main 201 done"
+
+
+async def check_many_administrators():
+    with running_relay("many-administrators"):
+        clients = [await open_app() for _ in range(5)] + await open_admins(8)
+        refused = [await expect_refusal(role) for role in ["admin", "app"]]
+        workers = [await join(name, 200) for name in LAGS]
+
+
 def main():
+    run(check_third_administrator())
+    run(check_many_administrators())
     for hang_up in [close, reset]:
         run(check_locked_table(hang_up))
     run(check_quick_answer())
