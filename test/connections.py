@@ -6,6 +6,7 @@ The test runner starts this in an empty folder, and sets PROGRAM and PORT.
 import asyncio
 import contextlib
 import itertools
+import random
 import socket
 import struct
 
@@ -166,9 +167,40 @@ async def check_many_administrators():
         workers = [await join(name, 200) for name in LAGS]
 
 
+async def check_any_crowd(seed):
+    """Whoever comes and goes, a worker always gets in, and anyone else just if there's room."""
+    draw = random.Random(seed)
+    workers = ["main"] + [f"copy-{number}" for number in range(draw.randrange(8))]
+    megabytes = draw.choice([64, 96, 128])
+    max_clients = megabytes // 4 - len(workers)
+    with running_relay(f"crowd-{seed}", workers=workers, STET_MEMORY=f"{megabytes}M"):
+        present = []
+        for _ in range(300):
+            if present and draw.random() < 0.3:
+                await present.pop(draw.randrange(len(present)))[1].close()
+                continue
+
+            names = [name for name, _ in present]
+            name = draw.choice(["app"] * (1 + seed) + ["admin", draw.choice(workers)])
+            if name in workers:
+                if name not in names:
+                    present.append((name, await join(name, 0)))
+                continue
+
+            has_room = names.count("app") + names.count("admin") < max_clients
+            if name == "app":
+                has_room = has_room and names.count("app") < max_clients - 2
+            connection = await Connection.try_open(f"{name.upper()} {token(name)}")
+            assert bool(connection) == has_room, (name, names)
+            if connection:
+                present.append((name, connection))
+
+
 def main():
     run(check_third_administrator())
     run(check_many_administrators())
+    for seed in range(8):
+        run(check_any_crowd(seed))
     for hang_up in [close, reset]:
         run(check_locked_table(hang_up))
     run(check_quick_answer())
