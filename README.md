@@ -37,8 +37,9 @@ like `user-1234567890` and `invoices`, it was enough for ten billion times. Mark
 version filled kept no such room, and may need a higher limit.
 
 There's room for one connection for each 4 MB, as far as the limit on open files allows. One is kept
-for each worker and two are spare, so that an administrator can get in. Apps may have the rest,
-which is 11 with `64M` and three workers, and any more get `ERR try_later`.
+for each worker. Apps and administrators together may have the rest, which is 13 with `64M` and
+three workers. Apps may have all but two of those, so that an administrator can get in. Any more get
+`ERR try_later`.
 
 | Option | Default | How long |
 |-|-|-|

@@ -14,10 +14,11 @@ pub data Config {
   admin_tokens: Tokens,
   worker_tokens: Tokens,
   copies: List<WorkerName>,  // every copy that has a token, in order of name
-  max_apps: Int,             // how many of the connections may be apps'
+  max_clients: Int,          // how many of the connections may be apps' or administrators'
+  max_apps: Int,             // how many of those may be apps'
 }
 
-// Besides each worker's, one is kept for an administrator, and one for whoever is signing in.
+// Apps leave these for administrators, and for whoever is signing in.
 const spare_connections = 2
 
 pub fn load(timing: Timing, max_connections: Int) -> Config {
@@ -37,7 +38,8 @@ pub fn load(timing: Timing, max_connections: Int) -> Config {
     if name != main_worker { copies.push(name) }
   }
 
-  max_apps = max_connections - worker_tokens.names().size - spare_connections
+  max_clients = max_connections - worker_tokens.names().size
+  max_apps = max_clients - spare_connections
   if max_apps < 1 {
     fail server_config.exit_error(
       2,
@@ -47,5 +49,5 @@ pub fn load(timing: Timing, max_connections: Int) -> Config {
 
   app_tokens = server_config.tokens_from_env("APP_TOKENS")
   admin_tokens = server_config.tokens_from_env("ADMIN_TOKENS")
-  Config { timing, app_tokens, admin_tokens, worker_tokens, copies, max_apps }
+  Config { timing, app_tokens, admin_tokens, worker_tokens, copies, max_clients, max_apps }
 }

@@ -35,16 +35,18 @@ pub fn handle_connection(edit connection: listener.Connection, config: Config) {
 
 fn sign_in_and_serve(edit connection: listener.Connection, line: [u8], config: Config) {
   greeting = protocol.parse_greeting(line) else fail Refusal.bad
+
+  // Apps and administrators share the connections that aren't kept for workers.
+  clients = slots.Limit { name: "clients", max_per_key: config.max_clients }
   match greeting {
     :app(token) => {
       _ = verify(connection, token, config.app_tokens)
-      limit = slots.Limit { name: "apps", max_per_key: config.max_apps }
-      slots.try_run(limit, "all", () => app.serve(edit connection, config.timing))
-        else fail Refusal.try_later
+      apps = slots.Limit { name: "apps", max_per_key: config.max_apps }
+      in_slot(clients, () => in_slot(apps, () => app.serve(edit connection, config.timing)))
     }
     :admin(token) => {
       _ = verify(connection, token, config.admin_tokens)
-      admin.serve(edit connection, config)
+      in_slot(clients, () => admin.serve(edit connection, config))
     }
     :worker(token, position) => {
       name = WorkerName.of(verify(connection, token, config.worker_tokens))
@@ -52,6 +54,10 @@ fn sign_in_and_serve(edit connection: listener.Connection, line: [u8], config: C
       worker.serve(edit connection, name, position, config)
     }
   }
+}
+
+fn in_slot(limit: slots.Limit, serve: fn() fails listener.EndReason | Refusal) {
+  slots.try_run(limit, "all", serve) else fail Refusal.try_later
 }
 
 // Returns the name that the token belongs to.
