@@ -1122,6 +1122,37 @@ test "a preview shares reads evenly among the copies that caught up" {
   })
 }
 
+test "a preview shares reads evenly among copies that were fresh enough equally often" {
+  copies = List.filled_by(8, index => "c0{index + 1}")
+  tokens = (["main"] + copies).map(name => "{name}:{name}-token-0123456789").join(",")
+  with_relay("--wait=0s --silence=1h WORKER_TOKENS={tokens}", () => {
+    sign_in_admin()
+    sign_in_app("app")
+    for name in ["main"] + copies { join(name, 100) }
+    expect_write("ann t", needs: 0, at: 200)
+
+    for choice in 0..256 {
+      fresh = copies.filter(name => ((choice >> (name[2] - '1')) & 1) == 1)
+      if fresh.size != 4 { continue }
+      for name in copies {
+        tell(name, if fresh.has(name) { "AT 200" } else { "AT 100" })
+      }
+
+      tell("app", "READ ann t q")
+      for name in fresh {
+        for id in send_and_take_jobs(name, "", "READ") { tell(name, "ANSWER {id} 200 rows") }
+      }
+
+      expect receive("app").ends_with(" 200 rows")
+    }
+
+    expect preview("c08")[1..]
+      == ["reads=70 moved=8 to_copies=8 to_main=0 refused=0", "main before=0 after=0"]
+        + copies[..6].map(name => "{name} before=9 after=10")
+        + ["c07 before=8 after=10", "c08 before=8 after=0"]
+  })
+}
+
 test "a preview leaves a read that was in doubt with the main worker" {
   with_copies(["east", "west"], () => {
     _ = begin_request("app", "WRITE", "orders")
