@@ -20,10 +20,10 @@ test "reads that the same copies could take are shared evenly, however else they
   expect spread(groups, ["b", "c"]) == Spread { on_copies: Map.of_pairs([("b", 1), ("c", 1)]) }
 }
 
-type Subset = [Bool; 4]
+type Subset = [Bool; 8]
 
 fn names_in(subset: Subset) -> List<WorkerName> {
-  all: List<WorkerName> = ["a", "b", "c", "d"]
+  all: List<WorkerName> = ["a", "b", "c", "d", "e", "f", "g", "h"]
   all.filter(name => subset[Int(name[0] - 'a')])
 }
 
@@ -39,4 +39,37 @@ test "what a plan moves is what the other workers gain, and none of them loses a
   var gains = others.map(name => after.on_copy(name) - before.on_copy(name))
   gains.push(after.left_over - before.left_over)
   expect gains.all(gain => gain >= 0) and gains.sum() == moved
+}
+
+const parts_per_read = 840  // Any number of copies up to eight divides this.
+
+// README.md's words: how many parts of a read one copy would have.
+fn exact_share(groups: [Group], serving: [WorkerName], name: WorkerName) -> Int {
+  groups.sum(it => {
+    at_once = serving.filter(other => it.fresh.when_routed.has(other))
+    in_time = serving.filter(other => it.fresh.in_time.has(other))
+    takers = if at_once.is_empty() { in_time } else { at_once }
+    if takers.has(name) { it.reads * parts_per_read / takers.size } else { 0 }
+  })
+}
+
+fn expect_even(shares: Spread, groups: [Group], serving: [WorkerName]) {
+  for index, name in serving {
+    exact = exact_share(groups, serving, name)
+    expect (shares.on_copy(name) * parts_per_read - exact).abs() < parts_per_read
+    for later in serving[index..].filter(it => exact_share(groups, serving, it) == exact) {
+      expect shares.on_copy(name) >= shares.on_copy(later)
+    }
+  }
+}
+
+test "each share is within one read of the exact one, and equal ones round toward the first name" (
+  counts: List<(Subset, Subset, u8)>,
+  serving: Subset,
+  plan: Subset,
+) {
+  groups = counts.map(((fresh, in_time, reads)) => group(names_in(fresh), names_in(in_time), reads))
+  Forecast { before, after, .. } = preview(groups, names_in(serving), names_in(plan))
+  expect_even(before, groups, names_in(serving))
+  expect_even(after, groups, names_in(serving).filter(name => not names_in(plan).has(name)))
 }
