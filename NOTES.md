@@ -1,7 +1,10 @@
 # Notes
 
 ## Open questions
-None.
+- Should a preview's rounding keep to where each read could really go? Say that only `a` and `b`
+  were fresh enough for one read, and only `c` and `d` for another. The four shares are equal, so
+  the ticket gives both reads to `a` and `b`. A pause of `c` and `d` then takes a read from `b`, and
+  gives main one that neither of them had. That read still counts as `moved`, and `to_main`.
 
 ## Rules that must always hold
 1. I never read a table from a point earlier than one I've already written or seen there, on any
@@ -83,8 +86,7 @@ None.
 - A worker has one connection at a time. A copy can be paused while it's offline, and every copy can
   be paused at once. The main worker can't be.
 - In a preview, a copy was fresh enough in time if it met the read's need at any point in the wait,
-  even if it then went back or left. Reads that don't divide evenly go to the first copies by name.
-  A preview starts from nothing after a restart.
+  even if it then went back or left. A preview starts from nothing after a restart.
 - A read that waits for a copy is first routed when that wait ends. So a preview allows for the
   reports that came while it really waited, and for none after that.
 - A preview counts every read that was routed, even one that then failed, but not one that got

@@ -214,7 +214,12 @@ evenly among the copies that would be serving:
 - those that were fresh enough when it was first routed
 - or else those that were fresh enough within `--wait` of its arrival, even after it was answered
 
-Any other read is left to the main worker, and so is one that followed a write whose outcome was
+Each copy's exact share of all the reads is rounded down. The spare reads go to the copies that lost
+the most by that, and among equals to the first names. So a share is within one read of the exact
+one, though rounding may show a copy that stays as losing one. `moved` is never less than what the
+main worker would gain.
+
+A read that no such copy was fresh enough for is left to the main worker, and so is one that followed a write whose outcome was
 unknown. "Fresh enough" means the need that the read had when it was first routed. A preview doesn't
 wait, so it judges the latest reads by the positions that have been reported so far. It has three
 limits:
@@ -275,9 +280,9 @@ Proved:
   left waiting for it. That the queues list the right requests at all times is only tested.
 - **Previews.** A preview changes nothing. Its shares add up to the reads that were counted, and
   leave none on a copy in the plan. A read is left to the main worker only if no copy that would be
-  serving was noted as fresh enough in time, and always then. Counting the reads, noting those
-  copies and the summary line are only tested. **It isn't proved that the shares are even,** and
-  with many copies that lag by different amounts, they and `moved` can be far off (REVIEWS.md).
+  serving was noted as fresh enough in time, and always then. All that it gains counts as moved.
+  Counting the reads, noting those copies, the rest of the summary line and **that the shares are
+  even** are only tested.
 - **Memory.** A request or a handover gets `full` only if it needs a new mark, and such a handover
   saves nothing. It's only tested that `full` comes when it should, and which results are dropped.
   **It isn't proved that known callers and previews have enough memory,** and with a dozen or more

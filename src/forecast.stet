@@ -1,4 +1,6 @@
 // Works out where the last minute's reads would go if some copies were paused.
+import big { Integer }
+import ./apportion
 import ./names { WorkerName }
 
 // The copies that were fresh enough for a read, in order of name, whether or not they were paused.
@@ -20,32 +22,49 @@ spec fn Group.left_over(self, serving: [WorkerName]) -> Int {
   if has_copy { 0 } else { @reads }
 }
 
-// Groups with the same candidates are shared as one, or each would round toward the first copy.
-data Pools { by_candidates: Map<List<WorkerName>, Int> = Map(), left_over: Int = 0 }
+// For each number of takers, how many reads each serving copy shares among that many.
+data Tally { by_takers: Map<Size, List<Int>> = Map(), left_over: Int = 0 }
 
-fn pool(groups: [Group], serving: [WorkerName]) -> Pools {
-  claim result.by_candidates.values().sum() + result.left_over == groups.sum(group => group.reads)
+fn tally(groups: [Group], serving: [WorkerName]) -> Tally {
   claim result.left_over == groups.sum(group => group.left_over(serving))
-  claim every candidates, _ in result.by_candidates {
-    any name in candidates { serving.has(name) }
-  }
 
-  var pools = Pools {}
+  var counted = Tally {}
   for group in groups {
     // A read only waits if no serving copy is fresh enough already.
     Freshness { when_routed, in_time } = group.fresh
-    candidates = if when_routed.any(name => serving.has(name)) { when_routed } else { in_time }
-    if candidates.any(name => serving.has(name)) {
-      pools.by_candidates.get_or_insert(candidates, 0) += group.reads
-    } else {
-      pools.left_over += group.reads
+    candidates = if serving.any(name => when_routed.has(name)) { when_routed } else { in_time }
+    takers = serving.count(name => candidates.has(name))
+    if takers == 0 {
+      counted.left_over += group.reads
+      continue
+    }
+
+    edit reads = counted.by_takers.get_or_insert_by(takers, () => List.filled(serving.size, 0))
+    for index, name in serving {
+      if candidates.has(name) { reads[index] += group.reads }
     }
   }
 
-  pools
+  counted
 }
 
-// Shares the reads evenly among the serving copies that were fresh enough for them.
+// Each copy's exact share, as the top of a fraction. The bottom is the same for all of them, and
+// with many copies it's too large for an Int.
+fn Tally.weights(self, copies: Size) -> List<Integer> {
+  var tops = List.filled(copies, Integer.from_int(0)), bottom = Integer.from_int(1)
+  for takers, reads in @by_takers {
+    for index in 0..copies {
+      tops[index] = tops[index].mul_int(takers).add(bottom.mul_int(reads[index]))
+    }
+
+    bottom = bottom.mul_int(takers)
+  }
+
+  tops
+}
+
+// Shares the reads evenly among the serving copies that were fresh enough for them. Only each
+// copy's total is rounded, since errors would pile up if each group's were.
 pub fn spread(groups: [Group], serving: [WorkerName]) -> Spread {
   // Every read is counted once, and none on a copy that isn't serving.
   claim result.on_copies.values().sum() + result.left_over == groups.sum(group => group.reads)
@@ -54,23 +73,16 @@ pub fn spread(groups: [Group], serving: [WorkerName]) -> Spread {
   // The main worker is left with just those that no serving copy was fresh enough for in time.
   claim result.left_over == groups.sum(group => group.left_over(serving))
 
-  pools = pool(groups, serving)
-  var shares = Spread { left_over: pools.left_over }
-  entries = pools.by_candidates.entry_list()
-  for done, entry in entries {
-    invariant shares.on_copies.values().sum() == entries[..done].sum(it => it.value)
+  counted = tally(groups, serving)
+  var shares = Spread { left_over: counted.left_over }
+  on_copies = groups.sum(group => group.reads) - counted.left_over
+  if on_copies == 0 { return shares }
 
-    takers = entry.key.filter(name => serving.has(name))
-    var left = entry.value
-    for index, name in takers {
-      invariant shares.on_copies.values().sum() + left
-        == entries[..done].sum(it => it.value) + entry.value
-      invariant index < takers.size or left == 0
+  rounded = apportion.split(on_copies, counted.weights(serving.size))
+  for index, name in serving {
+    invariant shares.on_copies.values().sum() == rounded[..index].sum()
 
-      share = left.ceil_div(takers.size - index)
-      shares.on_copies.get_or_insert(name, 0) += share
-      left -= share
-    }
+    shares.on_copies.get_or_insert(name, 0) += rounded[index]
   }
 
   shares
@@ -88,11 +100,16 @@ pub data Forecast {
 pub fn preview(groups: [Group], serving: [WorkerName], plan: [WorkerName]) -> Forecast {
   claim every name in plan { result.after.on_copy(name) == 0 }
 
+  // All that the main worker gains is counted as moved, however the plan's shares were rounded.
+  claim result.moved >= result.after.left_over - result.before.left_over
+
   before = spread(groups, serving)
+  after = spread(groups, serving.filter(name => not plan.has(name)))
+  on_plan = serving.filter(name => plan.has(name)).sum(name => before.on_copy(name))
   Forecast {
     reads: groups.sum(group => group.reads),
-    moved: serving.filter(name => plan.has(name)).sum(name => before.on_copy(name)),
+    moved: max(on_plan, after.left_over - before.left_over),
     before,
-    after: spread(groups, serving.filter(name => not plan.has(name))),
+    after,
   }
 }

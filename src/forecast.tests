@@ -20,6 +20,26 @@ test "reads that the same copies could take are shared evenly, however else they
   expect spread(groups, ["b", "c"]) == Spread { on_copies: Map.of_pairs([("b", 1), ("c", 1)]) }
 }
 
+test "a read that's left over by a plan counts as moved, even if its copies' shares round down" {
+  groups = [group(["a", "b"], [], 1), group(["c", "d"], [], 1)]
+  Forecast { moved, before, after, .. } = preview(groups, ["a", "b", "c", "d"], ["c", "d"])
+  expect before.on_copies.values() == [1, 1, 0, 0] and after.on_copies.values() == [1, 0]
+  expect moved == 1 and after.left_over == 1
+}
+
+test "equal shares are found to be equal, however many copies there are" {
+  // Each copy shares a read with the next one, another with the next two, and so on in a circle.
+  copies = List.filled_by(60, index => WorkerName("c{index.zero_pad(2)}"))
+  var groups = [group(copies, [], 7)] + List<Group>()
+  for first in 0..60 {
+    for size in 1..60 {
+      groups.push(group((copies + copies)[first..][..size], [], 1))
+    }
+  }
+
+  expect spread(groups, copies).on_copies.values() == List.filled(7, 60) + List.filled(53, 59)
+}
+
 type Subset = [Bool; 8]
 
 fn names_in(subset: Subset) -> List<WorkerName> {
@@ -27,7 +47,7 @@ fn names_in(subset: Subset) -> List<WorkerName> {
   all.filter(name => subset[Int(name[0] - 'a')])
 }
 
-test "what a plan moves is what the other workers gain, and none of them loses any" (
+test "what a plan moves is what the other workers gain, and only rounding takes any from them" (
   counts: List<(Subset, Subset, u8)>,
   serving: Subset,
   plan: Subset,
@@ -36,9 +56,14 @@ test "what a plan moves is what the other workers gain, and none of them loses a
   Forecast { moved, before, after, .. } = preview(groups, names_in(serving), names_in(plan))
 
   others = names_in(serving).filter(name => not names_in(plan).has(name))
-  var gains = others.map(name => after.on_copy(name) - before.on_copy(name))
-  gains.push(after.left_over - before.left_over)
-  expect gains.all(gain => gain >= 0) and gains.sum() == moved
+  gains = others.map(name => after.on_copy(name) - before.on_copy(name))
+  to_main = after.left_over - before.left_over
+  expect to_main >= 0 and max(gains.sum(), 0) + to_main == moved
+  for index, name in others {
+    exact = exact_share(groups, names_in(serving), name)
+    was_rounded_up = before.on_copy(name) * parts_per_read > exact
+    expect gains[index] >= if was_rounded_up { -1 } else { 0 }
+  }
 }
 
 const parts_per_read = 840  // Any number of copies up to eight divides this.
