@@ -1,0 +1,91 @@
+#!/usr/bin/env python3
+"""Checks that the built relay serves its callers and previews while many copies lag.
+
+The test runner starts this in an empty folder, and sets PROGRAM and PORT.
+"""
+import asyncio
+import random
+import time
+
+from restarts import fill, longest_names
+from run import Connection, Worker, open_app, run, start_relay, token
+
+
+class Replica(Worker):
+    """The log grows by one each millisecond. A copy reports at random, from up to 100 behind."""
+
+    def __init__(self, name, draw):
+        super().__init__(name)
+        self.draw, self.reached = draw, int(time.monotonic() * 1_000) - 100
+
+    def position(self):
+        return int(time.monotonic() * 1_000) if self.name == "main" else self.reached
+
+    async def report(self):
+        while True:
+            await asyncio.sleep(self.draw.uniform(0, 0.1))
+            behind = self.draw.randrange(101)
+            self.reached = max(self.reached, int(time.monotonic() * 1_000) - behind)
+            self.connection.send(f"AT {self.position()}")
+
+
+async def preview(admin, plan):
+    """Checks that a preview adds up, and returns `before` for each copy."""
+    reply = await admin.ask(f"PREVIEW {plan}")
+    assert reply.startswith("OK "), reply
+    summary, *workers = [
+        {key: int(value) for key, value in (word.split("=") for word in line.split() if "=" in word)}
+        for line in [await admin.receive() for _ in range(int(reply[3:]))]
+    ]
+    for side in ["before", "after"]:
+        assert sum(worker[side] for worker in workers) == summary["reads"], (summary, workers)
+    return [worker["before"] for worker in workers[1:]]
+
+
+async def send_requests(app, draw, finish):
+    while time.monotonic() < finish:
+        verb = "WRITE" if draw.randrange(20) == 0 else "READ"
+        reply = await app.ask(f"{verb} user-{draw.randrange(200)} t q")
+        assert reply.startswith("OK "), reply
+
+
+async def check_lagging_copies(name_size, is_full, seconds):
+    """There are nine previews. Once they cover a minute, the copies' shares have to be alike."""
+    draw = random.Random(0)
+    copies = [f"replica-eu-west-{number:02}".ljust(name_size, "x") for number in range(20)]
+    relay = start_relay(["main"] + copies, STET_MEMORY="128M", DATA=f"lagging-{is_full}")
+    try:
+        workers = [await Replica(name, draw).join() for name in ["main"] + copies]
+        admin = await Connection.open(f"ADMIN {token('admin')}")
+        if is_full:
+            app = await open_app()
+            for number in range(200):
+                assert (await app.ask(f"READ user-{number} t q")).startswith("OK ")
+            await app.close()
+            await fill(longest_names)
+
+        async def send_previews():
+            for step in range(1, 10):
+                await asyncio.sleep(seconds / 9)
+                shares = await preview(admin, copies[0])
+                average = sum(shares) / len(shares)
+                if step * seconds / 9 >= 60:
+                    assert all(abs(share - average) <= average / 4 for share in shares), shares
+
+        apps, finish = [await open_app() for _ in range(8)], time.monotonic() + seconds
+        await asyncio.gather(send_previews(), *(send_requests(app, draw, finish) for app in apps))
+        for worker in workers:
+            worker.stop()
+    finally:
+        relay.kill()
+        relay.wait()
+
+
+def main():
+    # Longer names run short of memory sooner. slow/many_copies.py has the full length.
+    for is_full in [False, True]:
+        run(check_lagging_copies(name_size=128, is_full=is_full, seconds=9))
+
+
+if __name__ == "__main__":
+    main()
