@@ -7,8 +7,10 @@ import pathlib
 import sys
 
 sys.path.insert(0, str(pathlib.Path(__file__).resolve().parent.parent / "test"))
-from previews import check_lagging_copies
+from previews import check_any_load, check_lagging_copies
 from run import run
 
 for is_full in [False, True]:
     run(check_lagging_copies(name_size=0, is_full=is_full, seconds=90), seconds=300)
+run(check_any_load(seed=2, megabytes=128, wait="0s", seconds=70), seconds=300)
+run(check_any_load(seed=3, megabytes=512, wait="5s", seconds=70), seconds=600)

@@ -7,8 +7,8 @@ import asyncio
 import random
 import time
 
-from restarts import fill, longest_names
-from run import Connection, Worker, open_app, run, start_relay, token
+from restarts import cluster, fill, longest_names
+from run import MAX_ANSWER, Connection, Worker, long_name, open_app, run, start_relay, token
 
 
 class Replica(Worker):
@@ -81,10 +81,55 @@ async def check_lagging_copies(name_size, is_full, seconds):
         relay.wait()
 
 
+async def check_any_load(seed, megabytes, wait, seconds):
+    """Whatever the copies do, keeping track of them fails no request, however little room there is.
+
+    The marks are filled first, and then the relay is given the lowest limit that it starts with.
+    """
+    draw, data = random.Random(seed), f"any-load-{seed}"
+    async with cluster(data, megabytes, at=100):
+        known = [each.split(",")[0] for each in await fill(longest_names)]
+    too_low, enough = 8, megabytes
+    while enough - too_low > 1:
+        middle = (too_low + enough) // 2
+        async with cluster(data, middle, at=100) as workers:
+            too_low, enough = (too_low, middle) if workers else (middle, enough)
+
+    # The copies take all of the connections but six apps' and the two that are spare.
+    copies = [long_name(number) for number in range(enough // 4 - 9)]
+    settings = {"STET_MEMORY": f"{enough}M", "DATA": data}
+    relay = start_relay(["main"] + copies, options=[f"--wait={wait}"], **settings)
+    try:
+        workers = [await Worker(name, at=100).join() for name in ["main"] + copies]
+        admin = await Connection.open(f"ADMIN {token('admin')}")
+
+        async def run_app(app, finish):
+            while time.monotonic() < finish:
+                for worker in draw.sample(workers[2:], 2):  # The first copy is always fresh.
+                    worker.connection.send(f"AT {draw.choice([draw.randrange(100), 100])}")
+                reply = await app.ask(f"READ {draw.choice(known)} q")
+                assert reply.startswith("OK "), reply
+
+        apps = [await open_app() for _ in range(6)]
+        for _ in range(4):
+            await asyncio.gather(*(run_app(app, time.monotonic() + seconds / 4) for app in apps))
+            await preview(admin, ",".join(draw.sample(copies, 2)))
+            for verb in ["READ", "WRITE"]:
+                reply = await apps[0].ask(f"{verb} {known[0]} fill {MAX_ANSWER}")
+                assert reply.startswith("OK ") and len(reply) > MAX_ANSWER - 256, reply[:64]
+        for worker in workers:
+            worker.stop()
+    finally:
+        relay.kill()
+        relay.wait()
+
+
 def main():
     # Longer names run short of memory sooner. slow/many_copies.py has the full length.
     for is_full in [False, True]:
         run(check_lagging_copies(name_size=128, is_full=is_full, seconds=9))
+    run(check_any_load(seed=0, megabytes=128, wait="100ms", seconds=6))
+    run(check_any_load(seed=1, megabytes=64, wait="1h", seconds=6))
 
 
 if __name__ == "__main__":
