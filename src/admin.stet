@@ -5,7 +5,7 @@ import server/rules
 import server/saved_state
 import ./config { Config }
 import ./forecast { Forecast, Spread }
-import ./names { main_worker, WorkerName }
+import ./names { CopyNumber, main_worker, WorkerName }
 import ./protocol { AdminCommand }
 import ./refusal { Refusal }
 import ./state { database, State }
@@ -99,7 +99,8 @@ fn preview(plan: [WorkerName], config: Config) -> List<Text> {
   )
 
   serving = copies.filter(candidate => not candidate.is_paused).map(candidate => candidate.name)
-  Forecast { reads, moved, before, after } = forecast.preview(groups, serving, plan)
+  Forecast { reads, moved, before, after } =
+    forecast.preview(groups, numbers_of(serving, config), numbers_of(plan, config))
 
   // Without the main worker, a read that no copy can serve is refused.
   left_over = after.left_over - before.left_over
@@ -111,11 +112,22 @@ fn preview(plan: [WorkerName], config: Config) -> List<Text> {
 
   summary = "reads={reads} moved={moved} to_copies={moved - left_over} {fallback}"
 
-  [summary] + all_workers(config).map(name => {
-    "{name} before={share(before, name, has_main)} after={share(after, name, has_main)}"
-  })
+  var lines: List<Text> = [
+    summary,
+    "{main_worker} before={on_main(before, has_main)} after={on_main(after, has_main)}",
+  ]
+
+  for number, name in config.copies {
+    lines.push("{name} before={before.on_copy(number)} after={after.on_copy(number)}")
+  }
+
+  lines
 }
 
-fn share(spread: Spread, name: WorkerName, has_main: Bool) -> Int {
-  if name == main_worker and has_main { spread.left_over } else { spread.on_copy(name) }
+fn numbers_of(copies: [WorkerName], config: Config) -> List<CopyNumber> {
+  copies.map(name => config.copies.find(name) else panic("it has a token"))
+}
+
+fn on_main(spread: Spread, has_main: Bool) -> Int {
+  if has_main { spread.left_over } else { 0 }
 }

@@ -2,23 +2,30 @@
 // that, it follows each read for as long as the read might have waited, even once it has been
 // answered.
 import shared_state { Queue, Table, Visitor }
+import ./copy_set { CopySet }
 import ./forecast { Freshness, Group }
 import ./marks { Need, Source }
-import ./names { Position, RequestId, WorkerName }
+import ./names { CopyNumber, Position, RequestId, WorkerName }
 
 const window = 1m
 const every_read: RequestId = Int.max_value()
 
-// Reads are counted by the second, so that a busy relay keeps no more counts than a quiet one.
-data Second { start: MonotonicTime, reads: Map<Freshness, Size> = Map() }
+// Reads are counted by the second, in a group for each way that the copies stood.
+data Second { start: MonotonicTime, reads: Table<Freshness, Size> = Table() }
+
+fn Second.visit_tables(edit self, edit visitor: Visitor) { @reads.visit(edit visitor) }
+
+fn Second.add_groups_to(self, edit groups: List<Group>) {
+  @reads.each((fresh, reads) => groups.push(Group { fresh, reads }))
+}
 
 // A position that a copy is at. Once it has gone back or left, that only counts for the reads that
 // had arrived by then.
-data Standing { name: WorkerName, position: Position, last_read: RequestId = every_read }
-type Standings = Frozen<List<Standing>>  // in order of name
+data Standing { number: CopyNumber, position: Position, last_read: RequestId = every_read }
+type Standings = Frozen<List<Standing>>
 
 // A read as it was first routed. `second` is the start of the Second that it belongs to.
-data Routing { second: MonotonicTime, need: Need, fresh: List<WorkerName> }
+data Routing { second: MonotonicTime, need: Need, fresh: CopySet }
 
 // A read is counted once it has been routed and its wait has run out, in either order.
 type Progress = arrived | routed(Routing) | overdue(Standings)
@@ -27,6 +34,7 @@ data Arrival { id: RequestId, at: MonotonicTime }
 
 pub type History {
   wait: Duration,
+  numbers: Frozen<Map<WorkerName, CopyNumber>>,
   max_followed: Int,
   seconds: Queue<Second> = Queue(),
   followed: Queue<Arrival> = Queue(),
@@ -35,10 +43,18 @@ pub type History {
 }
 
 // If more than `max_followed` reads arrive within one wait, the oldest ones' waits are cut short.
-pub fn History.new(wait: Duration, max_followed: Int) -> History { History { wait, max_followed } }
+pub fn History.new(wait: Duration, copies: [WorkerName], max_followed: Int) -> History {
+  var numbers = Map<WorkerName, CopyNumber>()
+  for number, name in copies { numbers[name] = number }
+  History { wait, numbers: Frozen.of(numbers), max_followed }
+}
+
+fn History.number_of(self, name: WorkerName) -> CopyNumber {
+  @numbers.get(name) else panic("only a copy that has a token can connect")
+}
 
 pub fn History.visit_tables(edit self, edit visitor: Visitor) {
-  @seconds.visit(edit visitor)
+  @seconds.visit_with_rows(edit visitor, Second.visit_tables)
   @followed.visit(edit visitor)
   @progress.visit(edit visitor)
 }
@@ -56,10 +72,11 @@ pub fn History.note_routing(
   edit self,
   id: RequestId,
   need: Need,
-  take fresh: List<WorkerName>,
+  fresh: [WorkerName],
   now: MonotonicTime,
 ) {
-  routing = Routing { second: @current_second(now), need, fresh }
+  numbers = CopySet.of(fresh.map(name => @number_of(name)))
+  routing = Routing { second: @current_second(now), need, fresh: numbers }
   if @progress.at(id) is :overdue(standings) {
     @count(id, routing, standings)
   } else {
@@ -108,31 +125,25 @@ fn History.count(edit self, id: RequestId, routing: Routing, standings: Standing
 }
 
 fn freshness(id: RequestId, routing: Routing, standings: [Standing]) -> Freshness {
-  var in_time = List<WorkerName>()
-  for standing in standings {
+  in_time = standings.filter_map(standing => {
     source = Source { position: standing.position, is_main: false }
-    if id <= standing.last_read and routing.need.is_met_by(source) {
-      in_time.push_unique(standing.name)
-    }
-  }
+    if id <= standing.last_read and routing.need.is_met_by(source) { standing.number } else { none }
+  })
 
-  Freshness { when_routed: routing.fresh, in_time }
+  Freshness { when_routed: routing.fresh, in_time: CopySet.of(in_time) }
 }
 
 // A read that's still being followed is judged by what the copies have reported so far.
 pub fn History.recent_reads(self, now: MonotonicTime) -> List<Group> {
-  var totals = Map<Freshness, Size>()
-  @seconds.each(second => if now - second.start < window {
-    for fresh, reads in second.reads { totals.get_or_insert(fresh, 0) += reads }
-  })
-
+  var groups = List<Group>()
+  @seconds.each(second => if now - second.start < window { second.add_groups_to(edit groups) })
   @progress.each(
     (id, progress) => if progress is :routed(routing) and now - routing.second < window {
-      totals.get_or_insert(freshness(id, routing, @standings), 0) += 1
+      groups.push(Group { fresh: freshness(id, routing, @standings), reads: 1 })
     }
   )
 
-  totals.map((fresh, reads) => Group { fresh, reads })
+  groups
 }
 
 // ## Copies
@@ -140,19 +151,19 @@ pub fn History.recent_reads(self, now: MonotonicTime) -> List<Group> {
 // The position is none if the copy has left.
 pub fn History.note_position(edit self, name: WorkerName, position: Position?, now: MonotonicTime) {
   @end_waits(now)
+  number = @number_of(name)
   oldest = @followed.first()?.id else every_read
   latest = @followed.get(@followed.size() - 1)?.id else 0
   @standings.edit_value(standings => {
     for edit standing in standings {
-      if standing.name == name { standing.last_read = min(standing.last_read, latest) }
+      if standing.number == number { standing.last_read = min(standing.last_read, latest) }
     }
 
     standings.retain(it => it.last_read >= oldest)
     if position is some(reached) {
       // This counts for every read that the copy's lower positions did.
-      standings.retain(it => it.name != name or it.position > reached)
-      standings.push(Standing { name, position: reached })
-      standings.sort_by(it => it.name[..])
+      standings.retain(it => it.number != number or it.position > reached)
+      standings.push(Standing { number, position: reached })
     }
   })
 }

@@ -14,6 +14,9 @@ pub type Caller = Text where is_name(it)
 pub type TableName = Text where is_name(it)
 pub type WorkerName = Text where is_name(it)
 
+// A copy's place among all those that have a token, in order of name.
+pub type CopyNumber = Size
+
 // Every other worker is a copy.
 pub const main_worker: WorkerName = "main"
 

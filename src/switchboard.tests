@@ -1,4 +1,6 @@
-fn empty_board() -> Switchboard { Switchboard { next_id: 1, history: History(100ms, 1_000) } }
+fn empty_board() -> Switchboard {
+  Switchboard { next_id: 1, history: History(100ms, ["east"], 1_000) }
+}
 
 fn board_with(edit tx: Tx, workers: [WorkerName]) -> Switchboard {
   var board = empty_board()
