@@ -20,10 +20,11 @@
    up.
 5. A read goes to a copy whenever one is fresh enough, and waits only briefly for one that isn't.
 6. A preview changes nothing, and accounts for every recent read. Keeping track for it never delays
-   or reroutes a read.
+   or reroutes a read, and never costs a request.
 7. A relay that says `listening` has the memory to serve its workers, an administrator and the
-   callers that it knows. The limit that the marks grew under is enough, for as much growth of the
-   log as README.md says.
+   callers that it knows, however many copies there are. The limit that the marks grew under is
+   enough, for as much growth of the log as README.md says. No app or administrator takes a
+   worker's connection.
 8. A `QUIET` report never moves a mark, settles a doubt, makes a read need more than its marks, or
    affects what a read of other tables needs. With no reports, a read needs just its marks.
 9. Once a handover gets `OK`, what I did in those tables under my old name doesn't vanish under my

@@ -39,7 +39,8 @@ version filled kept no such room, and may need a higher limit.
 There's room for one connection for each 4 MB, as far as the limit on open files allows. One is kept
 for each worker. Apps and administrators together may have the rest, which is 13 with `64M` and
 three workers. Apps may have all but two of those, so that an administrator can get in. Any more get
-`ERR try_later`.
+`ERR try_later`. A client that connects and doesn't sign in can hold a free connection, even a
+worker's, for five seconds.
 
 | Option | Default | How long |
 |-|-|-|
@@ -215,21 +216,32 @@ evenly among the copies that would be serving:
 - or else those that were fresh enough within `--wait` of its arrival, even after it was answered
 
 Each copy's exact share of all the reads is rounded down. The spare reads go to the copies that lost
-the most by that, and among equals to the first names. So a share is within one read of the exact
-one, though rounding may show a copy that stays as losing one. `moved` is never less than what the
-main worker would gain.
+the most by that, and among equals to the first names. So unless it's an estimate, a share is within
+one read of the exact one, though rounding may show a copy that stays as losing one. `moved` is
+never less than what the main worker would gain.
 
-A read that no such copy was fresh enough for is left to the main worker, and so is one that followed a write whose outcome was
-unknown. "Fresh enough" means the need that the read had when it was first routed. A preview doesn't
-wait, so it judges the latest reads by the positions that have been reported so far. It has three
-limits:
+A read that no such copy was fresh enough for is left to the main worker, and so is one that
+followed a write whose outcome was unknown. "Fresh enough" means the need that the read had when it
+was first routed. A preview doesn't wait, so it judges the latest reads by the positions that have
+been reported so far. It has three limits:
 - It doesn't allow for `QUIET` reports that came after a read was first routed, even ones that would
   have sent it to a copy within the wait.
 - It can't know how a pause would change callers' later marks. A read that moves to a worker that's
   further ahead leaves a higher mark, which that caller's next read then needs.
-- Following reads through their waits may take a 32nd of the memory limit, which is about 11,000
-  reads with `64M` and two copies. If more arrive within one `--wait`, the oldest are judged early,
-  so `to_main` or `refused` can be too high.
+- Where memory is short, it's an estimate. Following reads through their waits may take a 32nd of
+  the memory limit, and so may the counts. They give way to requests: each has only 1 MiB once new
+  marks are within a 32nd of being stopped, and 64 KiB when memory is within 9 MiB of 70%.
+  - Each MiB follows about 5,700 reads, which makes 11,000 with `64M`. If more arrive within one
+    `--wait`, the oldest are judged early, so `to_main` or `refused` can be too high.
+  - Reads that came in the same second, and had the same fresh copies, are counted as one *group*.
+    Each MiB holds about 5,200 groups, or fewer with over 64 copies. Up to that limit the counts are
+    exact.
+
+**When there are more groups than fit,** the second that has the most pairs off the rarer half of
+its groups. Each pair is then counted as just one of the two, drawn at random in proportion to their
+reads. `reads` stays exact and the shares still add up to it, and on average no copy gains or loses.
+With full marks and 20 busy copies that lagged alike, each share came within about a tenth of their
+average. With 64 KiB they're much rougher. The reply doesn't say when it's an estimate.
 
 ## What's proved, and what's tested
 
@@ -280,13 +292,13 @@ Proved:
   left waiting for it. That the queues list the right requests at all times is only tested.
 - **Previews.** A preview changes nothing. Its shares add up to the reads that were counted, and
   leave none on a copy in the plan. A read is left to the main worker only if no copy that would be
-  serving was noted as fresh enough in time, and always then. All that it gains counts as moved.
-  Counting the reads, noting those copies, the rest of the summary line and **that the shares are
-  even** are only tested.
+  serving was noted as fresh enough in time, and always then. All that it gains counts as moved. An
+  estimate loses no read, and only counts one as another that really came. That it favors no copy is
+  only tested. Counting the reads, noting those copies, the rest of the summary line and **that the
+  shares are even** are only tested.
 - **Memory.** A request or a handover gets `full` only if it needs a new mark, and such a handover
   saves nothing. It's only tested that `full` comes when it should, and which results are dropped.
-  **It isn't proved that known callers and previews have enough memory,** and with a dozen or more
-  busy copies it has run out (REVIEWS.md).
+  So is **that known callers and previews have enough memory.**
 
 Checked each time, as the relay runs:
 - A request or a handover starts only if no other of its caller's is running on one of its tables.
@@ -296,8 +308,8 @@ Checked each time, as the relay runs:
   tested.
 
 The rest is only tested, on a simulated network and disk, against plain models, and on real sockets.
-That includes sign-in, the length of waits and their defaults, sharing the load, and surviving a
-full disk.
+That includes sign-in, who gets a connection, apps that hang up, the length of waits and their
+defaults, sharing the load, and surviving a full disk.
 
 test/run.py fills a relay that has 64 MB, and checks that six known callers at a time carry on with
 the largest requests and results, before and after a restart. It also checks that a full relay still
@@ -307,3 +319,8 @@ results unread. test/restarts.py fills the marks and moves them all on. It then 
 relay starts with the same limit, and serves at the lowest one that it starts with, even with 1,024
 stretches. slow/large_memory.py repeats the last of each script's checks above, with 192 MB and 512
 MB.
+
+test/connections.py lets apps, administrators and workers come and go, and hangs up on requests at
+each of their waits. test/previews.py checks that callers, previews and the largest results are
+served while 20 or so copies lag, with full marks and at the lowest limit that the relay starts
+with. slow/many_copies.py does that for over a minute, and with 512 MB.

@@ -1,5 +1,8 @@
 # Reviews
 
+Bugs 1 to 5 below have since been fixed. So have two of the owner's questions: a write that fails no
+longer settles another's doubt, and one isn't sent long after its app has hung up.
+
 ## 2027-01-09, at 78db733
 
 Two bugs. Both need many copies that lag by different amounts. In no run did a caller read the past

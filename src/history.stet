@@ -3,6 +3,7 @@
 // answered.
 import shared_state { Queue, Table, Visitor }
 import ./copy_set { CopySet }
+import ./estimate
 import ./forecast { Freshness, Group }
 import ./marks { Need, Source }
 import ./names { CopyNumber, Position, RequestId, WorkerName }
@@ -35,18 +36,19 @@ data Arrival { id: RequestId, at: MonotonicTime }
 pub type History {
   wait: Duration,
   numbers: Frozen<Map<WorkerName, CopyNumber>>,
-  max_followed: Int,
+  max_followed: Int = Int.max_value(),
+  max_groups: Int = Int.max_value(),
+  group_count: Size = 0,  // in all of the seconds
   seconds: Queue<Second> = Queue(),
   followed: Queue<Arrival> = Queue(),
   progress: Table<RequestId, Progress> = Table(),
   standings: Standings = Frozen.of([]),
 }
 
-// If more than `max_followed` reads arrive within one wait, the oldest ones' waits are cut short.
-pub fn History.new(wait: Duration, copies: [WorkerName], max_followed: Int) -> History {
+pub fn History.new(wait: Duration, copies: [WorkerName]) -> History {
   var numbers = Map<WorkerName, CopyNumber>()
   for number, name in copies { numbers[name] = number }
-  History { wait, numbers: Frozen.of(numbers), max_followed }
+  History { wait, numbers: Frozen.of(numbers) }
 }
 
 fn History.number_of(self, name: WorkerName) -> CopyNumber {
@@ -57,6 +59,16 @@ pub fn History.visit_tables(edit self, edit visitor: Visitor) {
   @seconds.visit_with_rows(edit visitor, Second.visit_tables)
   @followed.visit(edit visitor)
   @progress.visit(edit visitor)
+}
+
+// The followed reads may take about this many bytes, and so may the counts. Past that, the oldest
+// reads' waits are cut short, and the counts become estimates.
+pub fn History.set_room(edit self, bytes: Int, now: MonotonicTime) {
+  set_size = 8 * @numbers.size.ceil_div(64)
+  @max_followed = bytes / (176 + set_size)  // as measured
+  @max_groups = bytes / (184 + 2 * set_size)
+  @end_waits(now)
+  @keep_to_max_groups()
 }
 
 // ## Reads
@@ -94,15 +106,21 @@ fn History.current_second(edit self, now: MonotonicTime) -> MonotonicTime {
     return latest.start
   }
 
-  while @seconds.first() is some(oldest) and now - oldest.start >= window { @seconds.pop_front() }
+  while @seconds.first() is some(oldest) and now - oldest.start >= window {
+    @group_count -= oldest.reads.size()
+    @seconds.pop_front()
+  }
+
   @seconds.push_back(Second { start: now })
   now
 }
 
 // There's no timer, so this has to run before each change to the standings.
 fn History.end_waits(edit self, now: MonotonicTime) {
+  // If the room has shrunk, this catches up over many calls, so that none of them is slow.
+  most = max(@max_followed, @followed.size() - 2)
   while @followed.first() is some(Arrival { id, at })
-      and (now - at > @wait or @followed.size() > @max_followed) {
+      and (now - at > @wait or @followed.size() > most) {
     @followed.pop_front()
     progress = @progress.get(id) else continue
     if progress is :routed(routing) {
@@ -118,10 +136,28 @@ fn History.count(edit self, id: RequestId, routing: Routing, standings: Standing
   for index in reverse 0..@seconds.size() {
     if @seconds.get(index)?.start == routing.second {
       edit second = @seconds.get_to_edit(index) else panic("it was just found")
-      second.reads.get_or_insert(freshness(id, routing, standings), 0) += 1
-      return
+      edit reads = second.reads.get_or_insert(freshness(id, routing, standings), 0)
+      if reads == 0 { @group_count += 1 }
+      reads += 1
+      break
     }
   }
+
+  @keep_to_max_groups()
+}
+
+// Shrinks only the largest second, which makes up for one more group. If the room has shrunk, later
+// calls do the rest.
+fn History.keep_to_max_groups(edit self) {
+  if @group_count <= @max_groups { return }
+  sizes = List.filled_by(@seconds.size(), index => @seconds.get(index)?.reads.size() else 0)
+  index = sizes.find_max_by(size => size) else panic("there's a group")
+  edit second = @seconds.get_to_edit(index) else panic("it was just found")
+  var groups = List<Group>()
+  second.add_groups_to(edit groups)
+  second.reads = Table()  // A new one gives the memory back.
+  for Group { fresh, reads } in estimate.merge_rarest(groups) { second.reads.put(fresh, reads) }
+  @group_count -= sizes[index] - second.reads.size()
 }
 
 fn freshness(id: RequestId, routing: Routing, standings: [Standing]) -> Freshness {

@@ -49,7 +49,7 @@ fn main() {
   Options { listen: address, wait, timeout, silence } = cli.read<Options>("relay")
   relay_config =
     config.load(Timing { wait, timeout, silence }, talk.options.effective_max_connections())
-  reads = History(wait, relay_config.copies, memory.max_followed_reads(relay_config.copies))
+  reads = History(wait, relay_config.copies)
   with saved_state.Store = database.open(), Board = switchboard.new(Clock.now(), reads) {
     memory.check_room_to_serve()
     database.upkeep().run(() => run_listener(address, relay_config))

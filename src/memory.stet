@@ -2,7 +2,6 @@
 // are dropped, so that there's always room to read a worker's next line.
 import runtime
 import server/config as server_config
-import ./names { WorkerName }
 
 // A result of up to this size is never dropped, since even one on every connection takes little.
 pub const max_small_result_size = 64 << 10
@@ -30,10 +29,12 @@ const growth_per_mark = 8
 
 // Marks are never freed, so they have to leave room for the results that are under way, and for the
 // relay to start again after they've all grown.
+fn kept_from_marks(count: Size) -> Int {
+  max(for_reading + for_results, for_serving + count * growth_per_mark)
+}
+
 pub fn has_room_for_marks(count: Size) -> Bool {
-  server_config.has_memory_for_growth(
-    max(for_reading + for_results, for_serving + count * growth_per_mark)
-  )
+  server_config.has_memory_for_growth(kept_from_marks(count))
 }
 
 // This only sees the results that are under way while they're Frozen, so don't copy a large one.
@@ -41,10 +42,21 @@ pub fn has_room_for_result(size: Size) -> Bool {
   size <= max_small_result_size or server_config.has_memory_for_growth(for_reading + size)
 }
 
-// The reads that are followed for previews may take about a 32nd of the limit. Otherwise a long
-// wait on a busy relay would leave no memory for the reads themselves.
-pub fn max_followed_reads(copies: [WorkerName]) -> Int {
+const short_room = 1 << 20
+const least_room = 64 << 10
+
+// How much each of the history's two parts may take just now. It gives way well before new marks
+// would be refused, and again before the largest result would be dropped.
+pub fn room_for_history(mark_count: Size) -> Int {
   limit = runtime.read(:memory_limit) else return Int.max_value()
-  bytes_per_read = 96 + copies.sum(name => 40 + name.size)  // as measured
-  limit / 32 / bytes_per_read
+  usual_room = limit / 32
+  if server_config.has_memory_for_growth(kept_from_marks(mark_count) + usual_room) {
+    return usual_room
+  }
+
+  if server_config.has_memory_for_growth(for_serving + short_room) {
+    short_room
+  } else {
+    least_room
+  }
 }

@@ -33,7 +33,14 @@ fn open(request: Request) -> Ticket {
     fail Refusal.full
   }
 
-  Ticket { id: shared_state.change(Board, (board, _) => board.open(request, Clock.monotonic())) }
+  room = memory.room_for_history(database.state().marks.count())
+  now = Clock.monotonic()
+  id = shared_state.change(Board, (board, _) => {
+    board.set_room_for_history(room, now)
+    board.open(request, now)
+  })
+
+  Ticket { id }
 }
 
 // ## Reads

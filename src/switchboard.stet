@@ -94,6 +94,10 @@ pub fn new(now: Moment, take history: History) -> SharedState<Switchboard> {
   shared_state.new(Switchboard { next_id: now.micros(), history }, Switchboard.visit_tables)
 }
 
+pub fn Switchboard.set_room_for_history(edit self, bytes: Int, now: MonotonicTime) {
+  @history.set_room(bytes, now)
+}
+
 // ## Workers
 
 // Returns false if that worker is already connected.

@@ -1,5 +1,5 @@
 fn empty_board() -> Switchboard {
-  Switchboard { next_id: 1, history: History(100ms, ["east"], 1_000) }
+  Switchboard { next_id: 1, history: History(100ms, ["east"]) }
 }
 
 fn board_with(edit tx: Tx, workers: [WorkerName]) -> Switchboard {

@@ -5,6 +5,7 @@ The test runner starts this in an empty folder, and sets PROGRAM and PORT.
 """
 import asyncio
 import random
+import re
 import time
 
 from restarts import cluster, fill, longest_names
@@ -34,8 +35,8 @@ async def preview(admin, plan):
     reply = await admin.ask(f"PREVIEW {plan}")
     assert reply.startswith("OK "), reply
     summary, *workers = [
-        {key: int(value) for key, value in (word.split("=") for word in line.split() if "=" in word)}
-        for line in [await admin.receive() for _ in range(int(reply[3:]))]
+        {key: int(value) for key, value in re.findall(r"(\w+)=(\d+)", await admin.receive())}
+        for _ in range(int(reply[3:]))
     ]
     for side in ["before", "after"]:
         assert sum(worker[side] for worker in workers) == summary["reads"], (summary, workers)
