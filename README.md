@@ -34,7 +34,9 @@ leaves room for the largest result. Otherwise it exits with code 2 before it say
 are still 8 bytes for each below that threshold. That keeps the limit that they grew under enough
 until their positions have all grown ten thousand times, even with the shortest names. With names
 like `user-1234567890` and `invoices`, it was enough for ten billion times. Marks that an earlier
-version filled kept no such room, and may need a higher limit.
+version filled kept no such room, and may need a higher limit. The check at the start doesn't allow
+for connections, which take about 15 KB each, or for the 0.4 MB that previews may keep at the least.
+So with 16 copies or more, the largest result needs `1M` over the lowest limit for each 32 of them.
 
 There's room for one connection for each 4 MB, as far as the limit on open files allows. One is kept
 for each worker. Apps and administrators together may have the rest, which is 13 with `64M` and

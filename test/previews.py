@@ -98,7 +98,8 @@ async def check_any_load(seed, megabytes, wait, seconds):
 
     # The copies take all of the connections but six apps' and the two that are spare.
     copies = [long_name(number) for number in range(enough // 4 - 9)]
-    settings = {"STET_MEMORY": f"{enough}M", "DATA": data}
+    for_connections = (len(copies) + 16) // 32  # as README.md advises
+    settings = {"STET_MEMORY": f"{enough + for_connections}M", "DATA": data}
     relay = start_relay(["main"] + copies, options=[f"--wait={wait}"], **settings)
     try:
         workers = [await Worker(name, at=100).join() for name in ["main"] + copies]
