@@ -10,7 +10,10 @@ import random
 import socket
 import struct
 
-from run import LAGS, PORT, Connection, Worker, open_all_apps, open_app, run, start_relay, token
+from restarts import fill, longest_names
+from run import (
+    LAGS, MAX_REQUEST, PORT, Connection, Worker, open_all_apps, open_app, run, start_relay, token,
+)
 
 
 @contextlib.contextmanager
@@ -134,6 +137,45 @@ async def check_every_wait(hang_up, delay):
         await expect_job(main, "WRITE 202 next")
 
 
+async def check_writes_pile_up():
+    """However many of the largest writes are given up, the workers and reads are still served."""
+    with running_relay("pile-up", STET_MEMORY="256M"):
+        main = await Worker("main", at=200).join()
+        reader, *writers = await fill(longest_names)
+        main.stop()
+        await asyncio.sleep(0.5)
+        main, east = await join("main", 200), await Worker("east", at=200).join()
+        reading, ids, replies = await open_app(), [], []
+
+        async def take_jobs():
+            while line := await main.receive():
+                ids.append(line.split()[1])
+
+        async def give_up(caller_and_tables):
+            app = await open_app()
+            app.send(f"WRITE {caller_and_tables} ".ljust(MAX_REQUEST, "w"))
+            close_sending_side(app)
+            replies.append(await app.reader.read())
+            close(app)
+
+        taking = asyncio.create_task(take_jobs())
+        for _ in range(10):
+            await asyncio.gather(*(give_up(writers.pop()) for _ in range(50)))
+            assert await reading.ask(f"READ {reader} q") == "OK east 200 q" and not taking.done()
+        assert replies.count(b"ERR unknown\n") == len(ids) >= 50
+        assert replies.count(b"ERR try_later\n") == 500 - len(ids)
+
+        # Writes are taken again once the main worker has caught up.
+        taking.cancel()
+        for job_id in ids:
+            main.send(f"ANSWER {job_id} 200 done")
+        await asyncio.sleep(1)
+        reading.send(f"WRITE {reader} w")
+        main.send(f"ANSWER {await expect_job(main, 'WRITE 200 w')} 201 done")
+        assert await reading.receive() == "OK main 201 done"
+        east.stop()
+
+
 async def expect_refusal(role):
     """Returns the connection, whose own side is still open."""
     reader, writer = await asyncio.open_connection("127.0.0.1", PORT)
@@ -204,6 +246,7 @@ def main():
     for hang_up in [close, reset]:
         run(check_locked_table(hang_up))
     run(check_quick_answer())
+    run(check_writes_pile_up())
     for hang_up, delay in itertools.product([close, reset, close_sending_side], [0.1, 1.2]):
         run(check_every_wait(hang_up, delay))
 
