@@ -98,6 +98,10 @@
 - When it's within 6 MiB, a worker's answer of over 64 KiB fails its own request: a read with
   `try_later`, and a write with `unknown`. The worker stays connected. A `QUIET` report that's as
   long is still read.
+- Writes that were sent and then given up hold memory until the main worker answers or leaves. While
+  they hold over 1 MiB and memory is within 8 MiB of 70%, any new write gets `try_later`, so that
+  reads and workers carry on. With full marks, that takes thousands of small ones, or about 100 of
+  the largest.
 - Full marks keep 8 bytes each for the log to grow. If nearly all of them, with very short names,
   move on by far more than ten thousand times, the limit has to be raised.
 - Marks that an earlier version filled kept no such room, and may need a higher limit.

@@ -107,7 +107,9 @@ handover is a second old and its app has closed or reset the connection, it ends
 out, and the connection no longer counts. Closing only the sending side counts as closing, though a
 request that's answered within the second still gets its reply. A write that was sent keeps its
 tables and its doubt, one that wasn't is never sent, and later lines on that connection aren't run.
-TCP can hide a close behind more than about 100 KB of such lines, and `--timeout` then applies.
+TCP can hide a close behind more than about 100 KB of such lines, and `--timeout` then applies. If
+so many writes are given up that they fill the memory, new ones get `ERR try_later` until the main
+worker catches up.
 
 A read never waits for its turn behind a write to other tables, but such a write can still slow it,
 in two ways. All saves share one journal, so a busy disk slows any read that moves a mark. And a
@@ -323,6 +325,7 @@ stretches. slow/large_memory.py repeats the last of each script's checks above, 
 MB.
 
 test/connections.py lets apps, administrators and workers come and go, and hangs up on requests at
-each of their waits. test/previews.py checks that callers, previews and the largest results are
-served while 20 or so copies lag, with full marks and at the lowest limit that the relay starts
-with. slow/many_copies.py does that for over a minute, and with 512 MB.
+each of their waits, and on 500 of the largest writes. test/previews.py checks that callers,
+previews and the largest results are served while 20 or so copies lag, with full marks and near the
+lowest limit that the relay starts with. slow/many_copies.py does that for over a minute, and with
+512 MB.

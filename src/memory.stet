@@ -42,6 +42,12 @@ pub fn has_room_for_result(size: Size) -> Bool {
   size <= max_small_result_size or server_config.has_memory_for_growth(for_reading + size)
 }
 
+// Writes that were given up hold memory until the main worker answers, and apps can leave any
+// number behind. So before those take the room that reads and workers need, no more are sent.
+pub fn has_room_for_write(abandoned_size: Int) -> Bool {
+  abandoned_size <= 1 << 20 or server_config.has_memory_for_growth(for_serving)
+}
+
 const short_room = 1 << 20
 const least_room = 64 << 10
 

@@ -168,6 +168,10 @@ pub fn run_write(request: Request, timing: Timing, answered: tasks.Notify) -> An
   ticket = open(request)
   wait_for_turn(ticket.id, request, timing)
   if not shared_state.read(Board, board => board.has_main()) { fail Refusal.unavailable }
+  if not memory.has_room_for_write(shared_state.read(Board, board => board.abandoned_size)) {
+    fail Refusal.try_later
+  }
+
   shared_state.change(Board, (board, _) => board.take_turn(ticket.id))
 
   own_doubts = save_doubt(request)

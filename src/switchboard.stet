@@ -55,6 +55,9 @@ data Entry {
   sent_at: Position = 0,  // where its worker was when it was last sent
 }
 
+// A table's name is kept in the request, and again in its caller's line.
+fn Entry.size_if_abandoned(self) -> Int { 700 + @request.tables.sum(name => 2 * (32 + name.size)) }
+
 data Worker {
   position: Position,
   last_request: RequestId = 0,
@@ -75,6 +78,7 @@ pub type Switchboard {
   entries: Table<RequestId, Entry> = Table(),
   handovers: Table<RequestId, Handover> = Table(),
   turns: Table<Caller, Turns> = Table(),
+  pub readonly abandoned_size: Int = 0,  // about how much memory the abandoned writes hold
   pub readonly stretches: Stretches = Stretches(),
   pub readonly history: History,
 }
@@ -402,6 +406,7 @@ pub fn Switchboard.close(edit self, edit tx: Tx, id: RequestId) {
       // Otherwise a read could settle the caller's doubt just before the write took effect.
       if entry.request.kind is :write and @workers.at(name).unanswered.has(id) {
         // Apps that hang up can leave many of these behind, so the query isn't kept.
+        @abandoned_size += entry.size_if_abandoned()
         request = Request { ..entry.request, query: Frozen.of([]) }
         @entries.put(id, Entry { request, stage: :abandoned })
         return
@@ -595,7 +600,11 @@ fn Switchboard.end_attempt(edit self, edit tx: Tx, id: RequestId, take outcome: 
   claim identical(@workers, old @workers)
 
   edit entry = @entries.get_to_edit(id) else return  // It's a read that has been closed.
-  if entry.stage is :abandoned { return @remove(edit tx, id) }
+  if entry.stage is :abandoned {
+    @abandoned_size -= entry.size_if_abandoned()
+    return @remove(edit tx, id)
+  }
+
   entry.stage = :ended(outcome)
   tx.wake_all(attempt_ended.derive(id))
 }

@@ -65,7 +65,7 @@ test "a write that's given up after it was sent keeps its tables, and not its qu
   expect board.dispatch_write(edit tx, id) and board.take_job(edit tx, State(), "main")?.id == id
 
   board.close(edit tx, id)
-  expect board.entries.at(id).request.query.is_empty()
+  expect board.entries.at(id).request.query.is_empty() and board.abandoned_size > 0
   next_id = board.open_read("ann")
   expect not board.is_turn_of(next_id)
 }
@@ -218,6 +218,7 @@ test "no job is sent twice, late or out of turn, and no request is forgotten" (s
   trial.run_tasks(edit tx)
   expect trial.open.is_empty()
   expect trial.board.entries.is_empty() and trial.board.turns.is_empty()
+  expect trial.board.abandoned_size == 0
 }
 
 // ## Nobody waits for ever
